@@ -1,0 +1,25 @@
+# Notes
+
+## Open questions about the spec
+The spec is a short brief. These are the guesses that the owner is most likely to want changed.
+
+- **Which equipment, when several would do?** The program hires the set of machines that costs least
+  in rent and delivery, and paints each strip from the hired machine with the lowest daily rate that
+  can work there. It doesn't move a strip to a dearer machine to use up the end of a paid day.
+- **How is equipment rented?** By the whole day, for the work on its own strips, as if the crew
+  finished with one machine before it took the next. There are no weekly rates. Scaffolding is priced
+  like any other machine, so putting it up and taking it down belong in its delivery.
+- **When is a sidewalk permit needed?** For all work on a strip above a sidewalk, even from a ladder or
+  on foot. There's one application fee for a wall, and a fee for each day.
+- **Do unpainted windows and doors cost anything else?** No. They're also left out of preparation,
+  primer, coating, working time and the artist's fee.
+- **Which units?** Feet, square feet and dollars.
+
+## Rules that must always hold
+1. Nobody is sent up equipment that can't reach the top of the strip or can't stand on its ground. If
+   nothing can, the wall gets no budget.
+2. Each machine that's used is delivered once, and one that isn't used costs nothing.
+3. Paint, primer and coating are bought in whole cans: enough for the wall, and not a can more.
+4. A window or a door that's marked as unpainted adds no paint cost.
+5. The total is the sum of the items, to the cent.
+6. Budgets are comparable: the same wall costs the same, however it's cut into strips.
