@@ -1,0 +1,36 @@
+// The quantities that a budget is made of, and exact arithmetic on them.
+//
+// A product keeps all of its decimal places, so nothing is rounded until it's bought. No input has
+// an upper limit, so the arithmetic fails with TooLarge where a result wouldn't fit.
+
+pub type Feet = Decimal(2)
+pub type Length = Feet where it > 0, "must be more than 0"
+pub type SquareFeet = Decimal(4)
+
+pub data TooLarge {}
+
+TooLarge is Shown {
+  fn text(self) -> LogLine { "the numbers are too large to work with" }
+}
+
+pub fn plus<D: Decimal>(a: D, b: D) -> D {
+  claim if succeeds { result.units == a.units + b.units }
+
+  a.checked_add(b) else fail TooLarge {}
+}
+
+// Returns the price or the size of `count` things.
+pub fn times<D: Decimal>(each_one: D, count: Int) -> D {
+  claim if succeeds { result.units == each_one.units * count }
+
+  D.units(each_one.units.checked_mul(count) else fail TooLarge {})
+}
+
+pub fn area_of(width: Feet, height: Feet) -> SquareFeet {
+  claim if succeeds { result.units == width.units * height.units }
+
+  SquareFeet.units(width.units.checked_mul(height.units) else fail TooLarge {})
+}
+
+expect area_of(2.25, 0.25) == 0.5625
+expect area_of(100_000_000, 100_000_000) fails TooLarge {}

@@ -1,0 +1,59 @@
+// A wall as staff describe it: upright strips, side by side, that each start at the ground.
+import json { Json }
+import ./units { Length, SquareFeet, area_of, plus, times }
+
+pub type Ground = sidewalk | pavement | soil | slope | stairs
+
+pub type OpeningKind = window | door
+pub type Count = Int where it >= 1, "must be at least 1"
+
+// One or more windows or doors of the same size.
+pub data Opening {
+  kind: OpeningKind,
+  width: Length,
+  height: Length,
+  count: Count = 1,
+  painted: Bool,
+}
+
+pub data Strip {
+  width: Length,
+  height: Length,
+  surface: Text,  // one of the surfaces in the rates
+  detail: Text,   // one of the levels of detail in the rates
+  ground: Ground,
+  openings: List<Opening> = [],
+}
+
+pub type Strips = List<Strip> where it.size > 0, "needs at least one strip"
+pub data Wall { name: Text, strips: Strips }
+
+pub Wall is Json
+
+pub data OpeningsDontFit {}
+
+// The area that gets paint, in SquareFeet's units: the whole strip, less what's marked unpainted.
+pub spec fn area_to_paint(strip: Strip) -> Int {
+  strip.width.units * strip.height.units - strip.openings.sum(opening => area_left_bare(opening))
+}
+
+spec fn area_left_bare(opening: Opening) -> Int {
+  if opening.painted { 0 } else { opening.width.units * opening.height.units * opening.count }
+}
+
+pub fn Strip.painted_area(self) -> SquareFeet {
+  claim if succeeds { result.units == area_to_paint(self) and result >= 0 }
+
+  whole = area_of(@width, @height)
+  var covered: SquareFeet = 0, bare: SquareFeet = 0
+  for opening in @openings {
+    if opening.width > @width or opening.height > @height { fail OpeningsDontFit {} }
+
+    area = times(area_of(opening.width, opening.height), opening.count)
+    covered = plus(covered, area)
+    if not opening.painted { bare += area }
+  }
+
+  if covered > whole { fail OpeningsDontFit {} }
+  whole - bare
+}

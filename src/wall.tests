@@ -1,0 +1,25 @@
+fn ten_by_eight(take openings: List<Opening>) -> Strip {
+  Strip { width: 10, height: 8, surface: "brick", detail: "simple", ground: :soil, openings }
+}
+
+fn window(width: Length, height: Length, count: Count = 1, painted: Bool = false) -> Opening {
+  Opening { kind: :window, width, height, count, painted }
+}
+
+test "only unpainted openings come off the area" {
+  expect ten_by_eight([]).painted_area() == 80
+  expect ten_by_eight([window(2, 2.5, count: 3)]).painted_area() == 65
+  expect ten_by_eight([window(2, 2.5), window(3, 7, painted: true)]).painted_area() == 75
+  expect ten_by_eight([window(10, 8)]).painted_area() == 0
+}
+
+test "openings have to fit in their strip, painted or not" {
+  painted = each(true, false)
+  openings: List<Opening> = match each(0..3) {
+    0 => [window(10.01, 1, painted: painted)]
+    1 => [window(1, 8.01, painted: painted)]
+    else => [window(5, 8, count: 2), window(0.01, 0.01, painted: painted)]
+  }
+
+  expect ten_by_eight(openings).painted_area() fails OpeningsDontFit {}
+}
