@@ -7,6 +7,16 @@ pub type Feet = Decimal(2)
 pub type Length = Feet where it > 0, "must be more than 0"
 pub type SquareFeet = Decimal(4)
 
+pub type Usd = Decimal(2)
+pub type Price = Usd where it >= 0, "can't be negative"
+pub type UnroundedUsd = Decimal(6)
+
+pub type Pace = Decimal(2)  // minutes for each square foot
+pub type Minutes = Decimal(6)
+
+pub type Factor = Decimal(2)
+pub type Coverage = Decimal(6)  // square feet of one coat on a smooth wall
+
 pub data TooLarge {}
 
 TooLarge is Shown {
@@ -30,6 +40,14 @@ pub fn area_of(width: Feet, height: Feet) -> SquareFeet {
   claim if succeeds { result.units == width.units * height.units }
 
   SquareFeet.units(width.units.checked_mul(height.units) else fail TooLarge {})
+}
+
+// Multiplies an area by a rate for each square foot.
+pub fn over_area<Rate: Decimal, Amount: Decimal>(rate: Rate, area: SquareFeet) -> Amount {
+  require Amount.places == Rate.places + SquareFeet.places
+  claim if succeeds { result.units == rate.units * area.units }
+
+  Amount.units(rate.units.checked_mul(area.units) else fail TooLarge {})
 }
 
 expect area_of(2.25, 0.25) == 0.5625

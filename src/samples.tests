@@ -1,0 +1,26 @@
+// Rates and strips that the tests share. The numbers are round, so answers can be checked by hand.
+import ./rates { Detail, Rates, Surface }
+import ./units { Length }
+import ./wall { Ground, Strip }
+
+pub fn round_rates() -> Rates {
+  brick = Surface {
+    preparation_per_sq_ft: 1,
+    preparation_minutes_per_sq_ft: 1,
+    primer_coats: 1,
+    texture: 1.25,
+  }
+
+  simple = Detail { paint_coats: 2, minutes_per_sq_ft: 4, artist_fee_per_sq_ft: 10 }
+  Rates {
+    surfaces: Map.of_pairs([("brick", brick)]),
+    details: Map.of_pairs([("simple", simple)]),
+    coating_coats: 2,
+    coating_minutes_per_sq_ft: 0.5,
+  }
+}
+
+// At the round rates, this takes 6 minutes for each square foot.
+pub fn brick_strip(width: Length, height: Length, ground: Ground = :pavement) -> Strip {
+  Strip { width, height, surface: "brick", detail: "simple", ground }
+}

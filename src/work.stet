@@ -1,0 +1,72 @@
+// What it takes to paint a strip, or several. Nothing here is rounded, so the sum for a wall
+// doesn't depend on how the wall was cut into strips.
+import ./rates { Rates }
+import ./units { Coverage, Minutes, SquareFeet, UnroundedUsd, over_area, plus, times }
+import ./wall { Strip, area_to_paint }
+
+pub data Work {
+  area: SquareFeet = 0,
+  minutes: Minutes = 0,
+  primer: Coverage = 0,
+  paint: Coverage = 0,
+  coating: Coverage = 0,
+  preparation: UnroundedUsd = 0,
+  artist_fee: UnroundedUsd = 0,
+}
+
+pub type MissingRate = surface(Text) | detail(Text)
+
+// What one coat on this strip uses, in Coverage's units.
+pub spec fn one_coat(strip: Strip, rates: Rates) -> Int {
+  surface = rates.surfaces.get(strip.surface) else return 0
+  area_to_paint(strip) * surface.texture.units
+}
+
+pub spec fn primer_needed(strip: Strip, rates: Rates) -> Int {
+  surface = rates.surfaces.get(strip.surface) else return 0
+  one_coat(strip, rates) * surface.primer_coats
+}
+
+pub spec fn paint_needed(strip: Strip, rates: Rates) -> Int {
+  detail = rates.details.get(strip.detail) else return 0
+  one_coat(strip, rates) * detail.paint_coats
+}
+
+pub spec fn coating_needed(strip: Strip, rates: Rates) -> Int {
+  one_coat(strip, rates) * rates.coating_coats
+}
+
+pub fn for_strip(strip: Strip, rates: Rates) -> Work {
+  claim if succeeds { result.area.units == area_to_paint(strip) }
+  claim if succeeds { result.primer.units == primer_needed(strip, rates) }
+  claim if succeeds { result.paint.units == paint_needed(strip, rates) }
+  claim if succeeds { result.coating.units == coating_needed(strip, rates) }
+
+  surface = rates.surfaces.get(strip.surface) else fail MissingRate.surface(strip.surface)
+  detail = rates.details.get(strip.detail) else fail MissingRate.detail(strip.detail)
+  area = strip.painted_area()
+  coat: Coverage = over_area(surface.texture, area)
+  coating_pace = times(rates.coating_minutes_per_sq_ft, rates.coating_coats)
+  pace = plus(plus(surface.preparation_minutes_per_sq_ft, detail.minutes_per_sq_ft), coating_pace)
+  Work {
+    area,
+    minutes: over_area(pace, area),
+    primer: times(coat, surface.primer_coats),
+    paint: times(coat, detail.paint_coats),
+    coating: times(coat, rates.coating_coats),
+    preparation: over_area(surface.preparation_per_sq_ft, area),
+    artist_fee: over_area(detail.artist_fee_per_sq_ft, area),
+  }
+}
+
+pub fn Work.combined_with(self, other: Work) -> Work {
+  Work {
+    area: plus(@area, other.area),
+    minutes: plus(@minutes, other.minutes),
+    primer: plus(@primer, other.primer),
+    paint: plus(@paint, other.paint),
+    coating: plus(@coating, other.coating),
+    preparation: plus(@preparation, other.preparation),
+    artist_fee: plus(@artist_fee, other.artist_fee),
+  }
+}
