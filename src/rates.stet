@@ -7,6 +7,9 @@ pub type PaintCoats = Int where it >= 1, "must be at least 1"
 pub type ExtraPace = Pace where it >= 0, "can't be negative"
 pub type PaintingPace = Pace where it > 0, "must be more than 0"
 pub type Texture = Factor where it > 0, "must be more than 0"
+pub type CanSize = Int where it >= 1, "must be at least 1"
+pub type WorkingDay = Factor where 0 < it <= 24, "must be more than 0 and at most 24"
+pub type Percent = Factor where it >= 0, "can't be negative"
 
 pub data Surface {
   preparation_per_sq_ft: Price,
@@ -21,11 +24,18 @@ pub data Detail {
   artist_fee_per_sq_ft: Price,
 }
 
+pub data Product { can_price: Price, sq_ft_per_can: CanSize }
+
 pub data Rates {
   surfaces: Map<Text, Surface>,
   details: Map<Text, Detail>,
+  primer: Product,
+  paint: Product,
+  coating: Product,
   coating_coats: Coats,
   coating_minutes_per_sq_ft: ExtraPace,  // for each coat
+  hours_per_day: WorkingDay,
+  contingency_percent: Percent,
 }
 
 pub Rates is Json

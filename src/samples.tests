@@ -1,5 +1,5 @@
 // Rates and strips that the tests share. The numbers are round, so answers can be checked by hand.
-import ./rates { Detail, Rates, Surface }
+import ./rates { Detail, Product, Rates, Surface }
 import ./units { Length }
 import ./wall { Ground, Strip }
 
@@ -15,8 +15,13 @@ pub fn round_rates() -> Rates {
   Rates {
     surfaces: Map.of_pairs([("brick", brick)]),
     details: Map.of_pairs([("simple", simple)]),
+    primer: Product { can_price: 30, sq_ft_per_can: 300 },
+    paint: Product { can_price: 50, sq_ft_per_can: 200 },
+    coating: Product { can_price: 80, sq_ft_per_can: 400 },
     coating_coats: 2,
     coating_minutes_per_sq_ft: 0.5,
+    hours_per_day: 8,
+    contingency_percent: 10,
   }
 }
 

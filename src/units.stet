@@ -50,5 +50,10 @@ pub fn over_area<Rate: Decimal, Amount: Decimal>(rate: Rate, area: SquareFeet) -
   Amount.units(rate.units.checked_mul(area.units) else fail TooLarge {})
 }
 
+pub fn to_cents(amount: UnroundedUsd) -> Usd {
+  Usd.from_decimal(amount, :half_up) else panic("dropping places can't overflow")
+}
+
+expect to_cents(1.005) == 1.01 and to_cents(1.004999) == 1
 expect area_of(2.25, 0.25) == 0.5625
 expect area_of(100_000_000, 100_000_000) fails TooLarge {}

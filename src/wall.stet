@@ -30,7 +30,11 @@ pub data Wall { name: Text, strips: Strips }
 
 pub Wall is Json
 
-pub data OpeningsDontFit {}
+// Why a strip can't be priced.
+pub type Problem = unknown_surface(Text) | unknown_detail(Text) | openings_dont_fit
+
+// The first strip is number 1.
+pub data StripError { strip: Int, problem: Problem }
 
 // The area that gets paint, in SquareFeet's units: the whole strip, less what's marked unpainted.
 pub spec fn area_to_paint(strip: Strip) -> Int {
@@ -47,13 +51,13 @@ pub fn Strip.painted_area(self) -> SquareFeet {
   whole = area_of(@width, @height)
   var covered: SquareFeet = 0, bare: SquareFeet = 0
   for opening in @openings {
-    if opening.width > @width or opening.height > @height { fail OpeningsDontFit {} }
+    if opening.width > @width or opening.height > @height { fail Problem.openings_dont_fit }
 
     area = times(area_of(opening.width, opening.height), opening.count)
     covered = plus(covered, area)
     if not opening.painted { bare += area }
   }
 
-  if covered > whole { fail OpeningsDontFit {} }
+  if covered > whole { fail Problem.openings_dont_fit }
   whole - bare
 }

@@ -21,5 +21,5 @@ test "openings have to fit in their strip, painted or not" {
     else => [window(5, 8, count: 2), window(0.01, 0.01, painted: painted)]
   }
 
-  expect ten_by_eight(openings).painted_area() fails OpeningsDontFit {}
+  expect ten_by_eight(openings).painted_area() fails Problem.openings_dont_fit
 }

@@ -2,7 +2,7 @@
 // doesn't depend on how the wall was cut into strips.
 import ./rates { Rates }
 import ./units { Coverage, Minutes, SquareFeet, UnroundedUsd, over_area, plus, times }
-import ./wall { Strip, area_to_paint }
+import ./wall { Problem, Strip, area_to_paint }
 
 pub data Work {
   area: SquareFeet = 0,
@@ -13,8 +13,6 @@ pub data Work {
   preparation: UnroundedUsd = 0,
   artist_fee: UnroundedUsd = 0,
 }
-
-pub type MissingRate = surface(Text) | detail(Text)
 
 // What one coat on this strip uses, in Coverage's units.
 pub spec fn one_coat(strip: Strip, rates: Rates) -> Int {
@@ -42,8 +40,8 @@ pub fn for_strip(strip: Strip, rates: Rates) -> Work {
   claim if succeeds { result.paint.units == paint_needed(strip, rates) }
   claim if succeeds { result.coating.units == coating_needed(strip, rates) }
 
-  surface = rates.surfaces.get(strip.surface) else fail MissingRate.surface(strip.surface)
-  detail = rates.details.get(strip.detail) else fail MissingRate.detail(strip.detail)
+  surface = rates.surfaces.get(strip.surface) else fail Problem.unknown_surface(strip.surface)
+  detail = rates.details.get(strip.detail) else fail Problem.unknown_detail(strip.detail)
   area = strip.painted_area()
   coat: Coverage = over_area(surface.texture, area)
   coating_pace = times(rates.coating_minutes_per_sq_ft, rates.coating_coats)

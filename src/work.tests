@@ -21,10 +21,10 @@ test "two parts of a strip add up to the whole, with nothing rounded" {
 
 test "a surface or a level of detail that has no rate is refused" {
   strip = brick_strip(10, 8)
-  expect for_strip(Strip { ..strip, surface: "tin" }, round_rates()) fails MissingRate.surface(
+  expect for_strip(Strip { ..strip, surface: "tin" }, round_rates()) fails Problem.unknown_surface(
     "tin"
   )
-  expect for_strip(Strip { ..strip, detail: "fine" }, round_rates()) fails MissingRate.detail(
+  expect for_strip(Strip { ..strip, detail: "fine" }, round_rates()) fails Problem.unknown_detail(
     "fine"
   )
 }
