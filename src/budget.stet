@@ -1,15 +1,19 @@
 // The library's entry: `estimate` prices a wall at the given rates.
+import ./access { Assignment, Rental, assign, is_billed_once, is_safe, rentals_for }
+import ./fleet
 import ./rates { Percent, Rates }
 import ./supplies { Purchase, buy, is_just_enough, whole_days }
+import ./survey { Survey }
 import ./units { SquareFeet, TooLarge, Usd, plus, to_cents }
-import ./wall { Problem, StripError, Wall }
-import ./work { Work, coating_needed, paint_needed, primer_needed }
+import ./wall { Wall }
+import ./work { coating_needed, paint_needed, primer_needed }
 
 pub data Items {
   preparation: Usd,
   primer: Purchase,
   paint: Purchase,
   coating: Purchase,
+  rentals: Map<Text, Rental>,  // by the machine's name
   artist_fee: Usd,
 }
 
@@ -17,6 +21,7 @@ pub data Budget {
   wall: Text,
   painted_sq_ft: SquareFeet,
   working_days: Int,
+  strips: List<Assignment>,  // in the wall's order
   items: Items,
   subtotal: Usd,
   contingency: Usd,
@@ -28,6 +33,7 @@ spec fn cents_in(items: Items) -> Int {
     + items.primer.cost.units
     + items.paint.cost.units
     + items.coating.cost.units
+    + items.rentals.values().sum(rental => rental.rent.units + rental.delivery.units)
     + items.artist_fee.units
 }
 
@@ -35,7 +41,9 @@ fn Items.subtotal(self) -> Usd {
   claim if succeeds { result.units == cents_in(self) }
 
   supplies = plus(plus(@primer.cost, @paint.cost), @coating.cost)
-  plus(plus(@preparation, supplies), @artist_fee)
+  var sum = plus(plus(@preparation, supplies), @artist_fee)
+  for rental in @rentals.values() { sum = plus(sum, rental.cost()) }
+  sum
 }
 
 fn contingency_on(subtotal: Usd, percent: Percent) -> Usd {
@@ -43,6 +51,14 @@ fn contingency_on(subtotal: Usd, percent: Percent) -> Usd {
 }
 
 pub fn estimate(wall: Wall, rates: Rates) -> Budget {
+  // Every strip is painted from something that reaches its top and can stand on its ground.
+  claim if succeeds {
+    result.strips.size == wall.strips.size
+      and every at, strip in wall.strips { is_safe(result.strips[at].access, strip, rates) }
+  }
+
+  claim if succeeds { is_billed_once(result.items.rentals, result.strips, rates) }
+
   // The cans are just enough for the wall, leaving out its unpainted windows and doors.
   claim if succeeds {
     is_just_enough(result.items.primer, wall.strips.sum(s => primer_needed(s, rates)), rates.primer)
@@ -66,20 +82,16 @@ pub fn estimate(wall: Wall, rates: Rates) -> Budget {
     result.total.units == result.subtotal.units + result.contingency.units
   }
 
-  var whole = Work {}
-  for at, strip in wall.strips {
-    part = work.for_strip(strip, rates) catch Problem(problem) {
-      fail StripError { strip: at + 1, problem }
-    }
-
-    whole = whole.combined_with(part)
-  }
+  Survey { whole, jobs } = survey.of(wall, rates)
+  hired = fleet.by_daily_rate(rates)
+  strips = assign(jobs, hired, rates)
 
   items = Items {
     preparation: to_cents(whole.preparation),
     primer: buy(whole.primer, rates.primer),
     paint: buy(whole.paint, rates.paint),
     coating: buy(whole.coating, rates.coating),
+    rentals: rentals_for(strips, rates),
     artist_fee: to_cents(whole.artist_fee),
   }
 
@@ -89,6 +101,7 @@ pub fn estimate(wall: Wall, rates: Rates) -> Budget {
     wall: wall.name,
     painted_sq_ft: whole.area,
     working_days: whole_days(whole.minutes, rates.hours_per_day),
+    strips,
     items,
     subtotal,
     contingency,

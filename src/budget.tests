@@ -1,7 +1,10 @@
+import ./access { Access }
 import ./samples { brick_strip, round_rates }
-import ./wall { Opening, Strip, Strips }
+import ./wall { Opening, Strip, StripError, Strips }
 
 fn priced(take strips: Strips) -> Budget { estimate(Wall { name: "Wall", strips }, round_rates()) }
+
+fn access_in(budget: Budget) -> List<Access> { budget.strips.map(strip => strip.access) }
 
 test "a small wall, priced by hand" {
   budget = priced([brick_strip(20, 5), brick_strip(10, 6)])
@@ -11,6 +14,7 @@ test "a small wall, priced by hand" {
     primer: Purchase { cans: 1, cost: 30 },
     paint: Purchase { cans: 2, cost: 100 },
     coating: Purchase { cans: 1, cost: 80 },
+    rentals: Map(),
     artist_fee: 1600,
   }
 
@@ -45,4 +49,43 @@ test "a refusal names the strip, counting from 1" {
 
 test "a wall that's too large for the arithmetic is refused" {
   expect priced([brick_strip(10_000_000_000_000, 5)]) fails TooLarge {}
+}
+
+test "equipment goes up to its reach and no higher" {
+  expect access_in(priced([brick_strip(10, 6)])) == [:on_foot]
+  expect access_in(priced([brick_strip(10, 6.01)])) == [:machine("ladder")]
+  expect access_in(priced([brick_strip(10, 12, :soil)])) == [:machine("ladder")]
+  expect access_in(priced([brick_strip(10, 12.01, :soil)])) == [:machine("tower")]
+  expect access_in(priced([brick_strip(10, 30)])) == [:machine("lift")]
+  expect priced([brick_strip(10, 30.01)]) fails StripError {
+    strip: 1,
+    problem: :out_of_reach(30.01, :pavement),
+  }
+}
+
+test "equipment only stands on its own kinds of ground" {
+  expect access_in(priced([brick_strip(10, 8, :slope)])) == [:machine("tower")]
+  expect priced([brick_strip(10, 25, :soil)]) fails StripError {
+    strip: 1,
+    problem: :out_of_reach(25, :soil),
+  }
+
+  expect priced([brick_strip(10, 8, :stairs)]) fails StripError {
+    strip: 1,
+    problem: :out_of_reach(8, :stairs),
+  }
+}
+
+test "a strip with nothing to paint needs no equipment, however tall it is" {
+  glass = Opening { kind: :window, width: 10, height: 90, painted: false }
+  budget = priced([Strip { ..brick_strip(10, 90), openings: [glass] }])
+  expect access_in(budget) == [:nothing_to_paint] and budget.total == 0
+}
+
+test "strips that share a machine share its delivery and its days" {
+  // Each of the tall strips takes a day and a half.
+  budget = priced([brick_strip(4, 30), brick_strip(10, 5), brick_strip(4, 30)])
+  expect budget.items.rentals
+    == Map.of_pairs([("lift", Rental { kind: :lift, days: 3, rent: 600, delivery: 150 })])
+  expect budget.subtotal == 290 + 60 + 200 + 160 + 600 + 150 + 2900
 }

@@ -1,12 +1,14 @@
 // The rates that staff supply. One set of rates prices many walls.
 import json { Json }
-import ./units { Factor, Pace, Price }
+import ./units { Factor, Feet, Length, Pace, Price }
+import ./wall { Ground }
 
 pub type Coats = Int where it >= 0, "can't be negative"
 pub type PaintCoats = Int where it >= 1, "must be at least 1"
 pub type ExtraPace = Pace where it >= 0, "can't be negative"
 pub type PaintingPace = Pace where it > 0, "must be more than 0"
 pub type Texture = Factor where it > 0, "must be more than 0"
+pub type Reach = Feet where it >= 0, "can't be negative"
 pub type CanSize = Int where it >= 1, "must be at least 1"
 pub type WorkingDay = Factor where 0 < it <= 24, "must be more than 0 and at most 24"
 pub type Percent = Factor where it >= 0, "can't be negative"
@@ -26,6 +28,16 @@ pub data Detail {
 
 pub data Product { can_price: Price, sq_ft_per_can: CanSize }
 
+pub type MachineKind = ladder | lift | scaffold
+
+pub data Machine {
+  kind: MachineKind,
+  reach: Length,  // the highest point that can be painted from it
+  stands_on: List<Ground>,
+  daily_rate: Price,
+  delivery: Price,  // there and back, including setting up
+}
+
 pub data Rates {
   surfaces: Map<Text, Surface>,
   details: Map<Text, Detail>,
@@ -34,6 +46,8 @@ pub data Rates {
   coating: Product,
   coating_coats: Coats,
   coating_minutes_per_sq_ft: ExtraPace,  // for each coat
+  equipment: Map<Text, Machine>,
+  reach_on_foot: Reach,  // Strips up to this height need no equipment.
   hours_per_day: WorkingDay,
   contingency_percent: Percent,
 }

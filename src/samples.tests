@@ -1,5 +1,5 @@
 // Rates and strips that the tests share. The numbers are round, so answers can be checked by hand.
-import ./rates { Detail, Product, Rates, Surface }
+import ./rates { Detail, Machine, Product, Rates, Surface }
 import ./units { Length }
 import ./wall { Ground, Strip }
 
@@ -12,6 +12,30 @@ pub fn round_rates() -> Rates {
   }
 
   simple = Detail { paint_coats: 2, minutes_per_sq_ft: 4, artist_fee_per_sq_ft: 10 }
+  ladder = Machine {
+    kind: :ladder,
+    reach: 12,
+    stands_on: [:sidewalk, :pavement, :soil],
+    daily_rate: 10,
+    delivery: 20,
+  }
+
+  lift = Machine {
+    kind: :lift,
+    reach: 30,
+    stands_on: [:sidewalk, :pavement],
+    daily_rate: 200,
+    delivery: 150,
+  }
+
+  tower = Machine {
+    kind: :scaffold,
+    reach: 24,
+    stands_on: [:sidewalk, :pavement, :soil, :slope],
+    daily_rate: 50,
+    delivery: 600,
+  }
+
   Rates {
     surfaces: Map.of_pairs([("brick", brick)]),
     details: Map.of_pairs([("simple", simple)]),
@@ -20,6 +44,8 @@ pub fn round_rates() -> Rates {
     coating: Product { can_price: 80, sq_ft_per_can: 400 },
     coating_coats: 2,
     coating_minutes_per_sq_ft: 0.5,
+    equipment: Map.of_pairs([("ladder", ladder), ("lift", lift), ("tower", tower)]),
+    reach_on_foot: 6,
     hours_per_day: 8,
     contingency_percent: 10,
   }

@@ -31,7 +31,11 @@ pub data Wall { name: Text, strips: Strips }
 pub Wall is Json
 
 // Why a strip can't be priced.
-pub type Problem = unknown_surface(Text) | unknown_detail(Text) | openings_dont_fit
+pub type Problem =
+  | unknown_surface(Text)
+  | unknown_detail(Text)
+  | openings_dont_fit
+  | out_of_reach(Length, Ground)
 
 // The first strip is number 1.
 pub data StripError { strip: Int, problem: Problem }

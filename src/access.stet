@@ -1,0 +1,123 @@
+// How the crew gets to each strip, and what the equipment costs.
+import ./rates { Machine, MachineKind, Rates }
+import ./supplies { whole_days }
+import ./units { Length, Minutes, SquareFeet, Usd, plus, times }
+import ./wall { Ground, Problem, Strip, area_to_paint }
+
+pub type Access = nothing_to_paint | on_foot | machine(Text)
+
+// The work on one strip.
+pub data Job {
+  width: Length,
+  height: Length,
+  ground: Ground,
+  painted_sq_ft: SquareFeet,
+  minutes: Minutes,
+}
+
+pub data Assignment { job: Job, access: Access }
+
+pub data Rental { kind: MachineKind, days: Int, rent: Usd, delivery: Usd }
+
+pub fn can_do(machine: Machine, job: Job) -> Bool {
+  job.height <= machine.reach and machine.stands_on.has(job.ground)
+}
+
+pub fn Job.needs_machine(self, rates: Rates) -> Bool {
+  @painted_sq_ft > 0 and @height > rates.reach_on_foot
+}
+
+pub fn Job.check_reachable(self, rates: Rates) {
+  if @needs_machine(rates) and not rates.equipment.any((_, machine) => can_do(machine, self)) {
+    fail Problem.out_of_reach(@height, @ground)
+  }
+}
+
+// This is worded from the strip and the rates alone, and shares nothing with the code that chooses.
+pub spec fn is_safe(access: Access, strip: Strip, rates: Rates) -> Bool {
+  match access {
+    :nothing_to_paint => area_to_paint(strip) == 0
+    :on_foot => strip.height <= rates.reach_on_foot
+    :machine(name) => rates.equipment.get(name) is some(machine)
+      and machine.reach >= strip.height
+      and machine.stands_on.has(strip.ground)
+  }
+}
+
+pub spec fn is_job_for(job: Job, strip: Strip) -> Bool {
+  job.height == strip.height
+    and job.ground == strip.ground
+    and job.painted_sq_ft.units == area_to_paint(strip)
+}
+
+// Gives each job to the first machine in the fleet that can do it.
+pub fn assign(jobs: [Job], fleet: [Text], rates: Rates) -> List<Assignment> {
+  claim result.size == jobs.size
+  claim every at, job in jobs {
+    every strip: Strip {
+      if is_job_for(job, strip) { is_safe(result[at].access, strip, rates) }
+    }
+  }
+
+  jobs.map(job => Assignment { job, access: access_to(job, fleet, rates) })
+}
+
+fn access_to(job: Job, fleet: [Text], rates: Rates) -> Access {
+  claim every strip: Strip {
+    if is_job_for(job, strip) { is_safe(result, strip, rates) }
+  }
+
+  if job.painted_sq_ft == 0 { return :nothing_to_paint }
+  if job.height <= rates.reach_on_foot { return :on_foot }
+
+  name = fleet.first_where(name => can_do(rates.equipment[name], job))
+    else panic("the fleet has a machine for every job")
+  :machine(name)
+}
+
+spec fn is_used(name: Text, strips: [Assignment]) -> Bool {
+  any strip in strips { strip.access == :machine(name) }
+}
+
+// There's a rental for just the machines that are used, and each pays for one delivery.
+pub spec fn is_billed_once(rentals: Map<Text, Rental>, strips: [Assignment], rates: Rates) -> Bool {
+  (every name: Text { rentals.has(name) == is_used(name, strips) })
+    and every name, rental in rentals {
+      rates.equipment.get(name) is some(machine)
+        and rental.delivery == machine.delivery
+        and rental.rent.units == rental.days * machine.daily_rate.units
+    }
+}
+
+pub fn rentals_for(strips: [Assignment], rates: Rates) -> Map<Text, Rental> {
+  claim if succeeds { is_billed_once(result, strips, rates) }
+
+  var work_by_machine = Map<Text, Minutes>()
+  for at, strip in strips {
+    invariant every name: Text { work_by_machine.has(name) == is_used(name, strips[..at]) }
+
+    if strip.access is :machine(name) {
+      edit minutes = work_by_machine.get_or_insert(name, 0)
+      minutes = plus(minutes, strip.job.minutes)
+    }
+  }
+
+  var rentals = Map<Text, Rental>()
+  for name, minutes in work_by_machine {
+    rentals[name] = rental_of(rates.equipment[name], minutes, rates)
+  }
+
+  rentals
+}
+
+pub fn rental_of(machine: Machine, work: Minutes, rates: Rates) -> Rental {
+  days = whole_days(work, rates.hours_per_day)
+  Rental {
+    kind: machine.kind,
+    days,
+    rent: times(machine.daily_rate, days),
+    delivery: machine.delivery,
+  }
+}
+
+pub fn Rental.cost(self) -> Usd { plus(@rent, @delivery) }

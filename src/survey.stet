@@ -1,0 +1,51 @@
+// Goes along a wall, adding up its work and refusing any strip that can't be painted.
+import ./access { Job, is_job_for }
+import ./rates { Rates }
+import ./wall { Problem, Strip, StripError, Wall }
+import ./work { Work, coating_needed, paint_needed, primer_needed }
+
+// There's one job for each strip, in order.
+pub data Survey { whole: Work, jobs: List<Job> }
+
+spec fn has_needs_of(whole: Work, strips: [Strip], rates: Rates) -> Bool {
+  whole.primer.units == strips.sum(strip => primer_needed(strip, rates))
+    and whole.paint.units == strips.sum(strip => paint_needed(strip, rates))
+    and whole.coating.units == strips.sum(strip => coating_needed(strip, rates))
+}
+
+pub fn of(wall: Wall, rates: Rates) -> Survey {
+  claim if succeeds { has_needs_of(result.whole, wall.strips, rates) }
+  claim if succeeds {
+    result.jobs.size == wall.strips.size
+      and every at, strip in wall.strips { is_job_for(result.jobs[at], strip) }
+  }
+
+  var whole = Work {}, jobs = List<Job>()
+  for at, strip in wall.strips {
+    invariant has_needs_of(whole, wall.strips[..at], rates)
+    invariant jobs.size == at and every done in 0..at { is_job_for(jobs[done], wall.strips[done]) }
+
+    (part, job) = of_strip(strip, rates) catch Problem(problem) {
+      fail StripError { strip: at + 1, problem }
+    }
+
+    whole = whole.combined_with(part)
+    jobs.push(job)
+  }
+
+  Survey { whole, jobs }
+}
+
+fn of_strip(strip: Strip, rates: Rates) -> (Work, Job) {
+  part = work.for_strip(strip, rates)
+  job = Job {
+    width: strip.width,
+    height: strip.height,
+    ground: strip.ground,
+    painted_sq_ft: part.area,
+    minutes: part.minutes,
+  }
+
+  job.check_reachable(rates)
+  (part, job)
+}
