@@ -83,7 +83,7 @@ pub fn estimate(wall: Wall, rates: Rates) -> Budget {
   }
 
   Survey { whole, jobs } = survey.of(wall, rates)
-  hired = fleet.by_daily_rate(rates)
+  hired = fleet.cheapest(jobs, rates)
   strips = assign(jobs, hired, rates)
 
   items = Items {

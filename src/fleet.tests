@@ -1,0 +1,34 @@
+import ./samples { round_rates }
+import ./units { Length }
+
+fn job_of(height: Length, days: Int, ground: Ground = :pavement) -> Job {
+  Job { width: 1, height, ground, painted_sq_ft: 1, minutes: Minutes(480 * days) }
+}
+
+test "a short job goes to the lower delivery, and a long one to the lower rate" {
+  expect cheapest([job_of(20, days: 2)], round_rates()) == ["lift"]   // 550 against 700
+  expect cheapest([job_of(20, days: 4)], round_rates()) == ["tower"]  // 800 against 950
+}
+
+test "a machine that's needed anyway can save another's delivery" {
+  jobs = [job_of(20, days: 2), job_of(20, days: 1, ground: :slope)]
+  expect cheapest(jobs, round_rates()) == ["tower"]
+}
+
+test "a second machine is hired when it saves more than its delivery" {
+  expect cheapest([job_of(30, days: 1), job_of(10, days: 1)], round_rates()) == ["ladder", "lift"]
+}
+
+test "nothing is hired for work on foot" {
+  expect cheapest([job_of(6, days: 9)], round_rates()).is_empty()
+}
+
+test "a tie doesn't depend on the order of the equipment" {
+  rates = round_rates()
+  ladder = rates.equipment["ladder"]
+  (first, second) = each(("a", "b"), ("b", "a"))
+  var equipment = Map<Text, Machine>()
+  equipment[first] = ladder
+  equipment[second] = ladder
+  expect cheapest([job_of(10, days: 1)], Rates { ..rates, equipment }) == ["a"]
+}
