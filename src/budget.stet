@@ -1,6 +1,7 @@
 // The library's entry: `estimate` prices a wall at the given rates.
 import ./access { Assignment, Rental, assign, is_billed_once, is_safe, rentals_for }
 import ./fleet
+import ./permit { Permit }
 import ./rates { Percent, Rates }
 import ./supplies { Purchase, buy, is_just_enough, whole_days }
 import ./survey { Survey }
@@ -14,6 +15,7 @@ pub data Items {
   paint: Purchase,
   coating: Purchase,
   rentals: Map<Text, Rental>,  // by the machine's name
+  permit: Permit?,
   artist_fee: Usd,
 }
 
@@ -34,6 +36,7 @@ spec fn cents_in(items: Items) -> Int {
     + items.paint.cost.units
     + items.coating.cost.units
     + items.rentals.values().sum(rental => rental.rent.units + rental.delivery.units)
+    + (items.permit?.cost.units else 0)
     + items.artist_fee.units
 }
 
@@ -42,6 +45,7 @@ fn Items.subtotal(self) -> Usd {
 
   supplies = plus(plus(@primer.cost, @paint.cost), @coating.cost)
   var sum = plus(plus(@preparation, supplies), @artist_fee)
+  if @permit is some(needed) { sum = plus(sum, needed.cost) }
   for rental in @rentals.values() { sum = plus(sum, rental.cost()) }
   sum
 }
@@ -92,6 +96,7 @@ pub fn estimate(wall: Wall, rates: Rates) -> Budget {
     paint: buy(whole.paint, rates.paint),
     coating: buy(whole.coating, rates.coating),
     rentals: rentals_for(strips, rates),
+    permit: permit.for_jobs(jobs, rates),
     artist_fee: to_cents(whole.artist_fee),
   }
 

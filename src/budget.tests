@@ -15,6 +15,7 @@ test "a small wall, priced by hand" {
     paint: Purchase { cans: 2, cost: 100 },
     coating: Purchase { cans: 1, cost: 80 },
     rentals: Map(),
+    permit: none,
     artist_fee: 1600,
   }
 
@@ -88,4 +89,20 @@ test "strips that share a machine share its delivery and its days" {
   expect budget.items.rentals
     == Map.of_pairs([("lift", Rental { kind: :lift, days: 3, rent: 600, delivery: 150 })])
   expect budget.subtotal == 290 + 60 + 200 + 160 + 600 + 150 + 2900
+}
+
+test "one permit covers the days spent on the sidewalk, and no others" {
+  // Each strip takes a day and a quarter.
+  budget = priced([
+    brick_strip(20, 5, :sidewalk),
+    brick_strip(20, 5, :soil),
+    brick_strip(10, 10, :sidewalk),
+  ])
+  expect budget.items.permit == Permit { days: 3, cost: 175 }
+  expect budget.subtotal == 300 + 60 + 200 + 160 + 40 + 175 + 3000
+}
+
+test "a sidewalk with nothing to paint above it needs no permit" {
+  door = Opening { kind: :door, width: 4, height: 7, painted: false }
+  expect priced([Strip { ..brick_strip(4, 7, :sidewalk), openings: [door] }]).items.permit is none
 }

@@ -38,6 +38,8 @@ pub data Machine {
   delivery: Price,  // there and back, including setting up
 }
 
+pub data PermitFees { application_fee: Price, daily_fee: Price }
+
 pub data Rates {
   surfaces: Map<Text, Surface>,
   details: Map<Text, Detail>,
@@ -48,6 +50,7 @@ pub data Rates {
   coating_minutes_per_sq_ft: ExtraPace,  // for each coat
   equipment: Map<Text, Machine>,
   reach_on_foot: Reach,  // Strips up to this height need no equipment.
+  sidewalk_permit: PermitFees,
   hours_per_day: WorkingDay,
   contingency_percent: Percent,
 }

@@ -1,5 +1,5 @@
 // Rates and strips that the tests share. The numbers are round, so answers can be checked by hand.
-import ./rates { Detail, Machine, Product, Rates, Surface }
+import ./rates { Detail, Machine, PermitFees, Product, Rates, Surface }
 import ./units { Length }
 import ./wall { Ground, Strip }
 
@@ -46,6 +46,7 @@ pub fn round_rates() -> Rates {
     coating_minutes_per_sq_ft: 0.5,
     equipment: Map.of_pairs([("ladder", ladder), ("lift", lift), ("tower", tower)]),
     reach_on_foot: 6,
+    sidewalk_permit: PermitFees { application_fee: 100, daily_fee: 25 },
     hours_per_day: 8,
     contingency_percent: 10,
   }
