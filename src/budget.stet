@@ -28,6 +28,7 @@ pub data Budget {
   subtotal: Usd,
   contingency: Usd,
   total: Usd,
+  per_sq_ft: Usd?,  // the total for each painted square foot, if there are any
 }
 
 spec fn cents_in(items: Items) -> Int {
@@ -52,6 +53,13 @@ fn Items.subtotal(self) -> Usd {
 
 fn contingency_on(subtotal: Usd, percent: Percent) -> Usd {
   subtotal.mul_div_decimal(percent, 100, :half_up) else fail TooLarge {}
+}
+
+fn per_sq_ft(total: Usd, area: SquareFeet) -> Usd? {
+  if area == 0 { return none }
+
+  each_one = total.mul_div_decimal(SquareFeet(1), area, :half_up) else fail TooLarge {}
+  each_one
 }
 
 pub fn estimate(wall: Wall, rates: Rates) -> Budget {
@@ -102,6 +110,7 @@ pub fn estimate(wall: Wall, rates: Rates) -> Budget {
 
   subtotal = items.subtotal()
   contingency = contingency_on(subtotal, rates.contingency_percent)
+  total = plus(subtotal, contingency)
   Budget {
     wall: wall.name,
     painted_sq_ft: whole.area,
@@ -110,6 +119,7 @@ pub fn estimate(wall: Wall, rates: Rates) -> Budget {
     items,
     subtotal,
     contingency,
-    total: plus(subtotal, contingency),
+    total,
+    per_sq_ft: per_sq_ft(total, whole.area),
   }
 }

@@ -20,6 +20,7 @@ test "a small wall, priced by hand" {
   }
 
   expect budget.subtotal == 1970 and budget.contingency == 197 and budget.total == 2167
+  expect budget.per_sq_ft == 13.54
 }
 
 test "strips share cans" {
@@ -81,6 +82,7 @@ test "a strip with nothing to paint needs no equipment, however tall it is" {
   glass = Opening { kind: :window, width: 10, height: 90, painted: false }
   budget = priced([Strip { ..brick_strip(10, 90), openings: [glass] }])
   expect access_in(budget) == [:nothing_to_paint] and budget.total == 0
+  expect budget.per_sq_ft is none
 }
 
 test "strips that share a machine share its delivery and its days" {

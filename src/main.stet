@@ -1,17 +1,51 @@
-// The command that drives the library.
+// The command that drives the library. It reads the files and prints, and decides nothing.
 import cli
 import io
-import json
+import json { Json }
+import system
+import ./budget { Budget }
+import ./rates { Rates }
+import ./report
 import ./wall { Wall }
 
-// Measures the strips of a wall.
-data Options { wall: cli.File }
+type WallFiles = List<cli.File> where it.size > 0
 
-Options is cli.Cli { wall as "WALL" }
+// Prints an itemized budget for each mural, and compares them. The files are JSON.
+data Options { rates: cli.File, walls: WallFiles }
+
+Options is cli.Cli { rates as "RATES", walls as "WALL" }
+
+data Failure { exit_code: u8, message: Text }
+
+fn refusal(file: cli.File, reason: Str) -> Failure {
+  Failure { exit_code: 1, message: "{file.text()}: {reason}" }
+}
+
+// A misspelled field is refused, since skipping it could leave a wall's windows out of its budget.
+fn load<T: Json + Owned>(file: cli.File) -> T {
+  contents = io.read(file.path()) catch e { fail Failure { exit_code: 2, message: e.unquoted() } }
+  json.decode_strict<T>(contents) catch e { fail refusal(file, "{e}") }
+}
+
+fn budget_for(file: cli.File, prices: Rates) -> Budget {
+  described = load<Wall>(file)
+  budget.estimate(described, prices) catch e { fail refusal(file, "{e}") }
+}
+
+fn run(options: Options) {
+  prices = load<Rates>(options.rates)
+  budgets = options.walls.map(file => budget_for(file, prices))
+  output = report.of(budgets)
+  io.with_stdout(add => add(output)) catch e {
+    fail Failure { exit_code: 3, message: "the output is incomplete: {e}" }
+  }
+}
 
 fn main() -> u8 {
   options = cli.read<Options>("mural") catch e { return cli.report(e) }
-  described = json.decode_strict<Wall>(io.read(options.wall.path()))
-  for strip in described.strips { Console.print("{strip.painted_area()} sq ft") }
+  run(options) catch failure {
+    return io.report(failure.exit_code, "mural: {system.unquoted_line(failure.message)}")
+  }
+
   0
 }

@@ -1,14 +1,109 @@
 // These tests run the real main on a simulated machine.
 import server/scenarios { CommandResult, run_command }
 
-const fence = """
-  \{"name": "Fence", "strips": [
-    \{"width": 10, "height": 5, "surface": "brick", "detail": "simple", "ground": "soil"}
-  ]}
-  """
+const sample_rates: Str = embed "../examples/rates.json"
+const library: Str = embed "../examples/library.json"
+const underpass: Str = embed "../examples/underpass.json"
+const library_budget: Str = embed "../examples/library.txt"
 
-test "measures a wall" with scenarios {
-  scenarios.run(main, autostart: false, files: [("fence.json", fence)], () => {
-    expect run_command("fence.json") == CommandResult { stdout: "50.0000 sq ft\n" }
+fn with_files(rates_json: Str, wall_json: Str, scene: fn()) {
+  scenarios.run(
+    main,
+    autostart: false,
+    files: [("rates", rates_json), ("wall", wall_json), ("underpass", underpass)],
+    scene,
+  )
+}
+
+fn refused(message: Str) -> CommandResult {
+  CommandResult { exit_code: 1, stderr: "mural: {message}\n" }
+}
+
+test "prints an itemized budget" with scenarios {
+  with_files(sample_rates, library, () => {
+    expect run_command("rates wall") == CommandResult { stdout: library_budget }
   })
+}
+
+test "several walls are compared" with scenarios {
+  with_files(sample_rates, library, () => {
+    output = run_command("rates wall underpass").stdout
+    expect output.starts_with("{library_budget}\n\nRail underpass\n")
+    expect output.lines().last_items(3) == [
+      "Wall              Sq ft  Days       Total  Per sq ft",
+      "Branch library  1,034.5    18  $28,721.77     $27.76",
+      "Rail underpass    1,532    20  $33,259.82     $21.71",
+    ]
+  })
+}
+
+test "nothing is printed if a later wall is refused" with scenarios {
+  with_files(sample_rates, `{"name": "Gap", "strips": []}`, () => {
+    expect run_command("rates underpass wall")
+      == refused(`wall: "strips": needs at least one strip`)
+  })
+}
+
+test "a wall that can't be priced is refused, with the place and the reason" with scenarios {
+  (right, wrong, message) = each(
+    (
+      `"height": 28`,
+      `"height": 40.5`,
+      "strip 2: no equipment reaches 40.5 ft and stands on sidewalk",
+    ),
+    (`"concrete"`, `"tin"`, `strip 3: the rates have no surface called "tin"`),
+    (`"simple"`, `"fine"`, `strip 3: the rates have no level of detail called "fine"`),
+    (`"count": 6`, `"count": 57`, "strip 2: its windows and doors don't fit in it"),
+    (`"width": 24`, `"width": 24000000000000`, "the numbers are too large to work with"),
+    (`"width": 24`, `"width": 0`, `"strips[0].width": must be more than 0`),
+    (
+      `"width": 24`,
+      `"width": 24.125`,
+      `"strips[0].width": must have at most 2 digits after the point`,
+    ),
+    (
+      `"openings"`,
+      `"opening"`,
+      `"strips[0]": line 5: opening isn't allowed here. Did you mean openings?`,
+    ),
+    (`, "painted": false`, "", `"strips[0].openings[0].painted": is needed`),
+  )
+  with_files(sample_rates, library.replace(right, wrong), () => {
+    expect run_command("rates wall") == refused("wall: {message}")
+  })
+}
+
+test "rates that make no sense are refused" with scenarios {
+  (right, wrong, message) = each(
+    (`"can_price": 32`, `"can_price": -32`, `"primer.can_price": can't be negative`),
+    (`"sq_ft_per_can": 350`, `"sq_ft_per_can": 0`, `"paint.sq_ft_per_can": must be at least 1`),
+    (
+      `"hours_per_day": 7.5`,
+      `"hours_per_day": 0`,
+      `"hours_per_day": must be more than 0 and at most 24`,
+    ),
+    (`"boom lift"`, `"scissor lift"`, `"equipment.*, line 20": appears twice`),
+  )
+  with_files(sample_rates.replace(right, wrong), library, () => {
+    expect run_command("rates wall") == refused("rates: {message}")
+  })
+}
+
+test "a missing file or operand ends with 2" with scenarios {
+  with_files(sample_rates, library, () => {
+    expect run_command("rates x")
+      == CommandResult { exit_code: 2, stderr: "mural: x: no such file or folder\n" }
+    expect run_command("rates").exit_code == 2
+  })
+}
+
+test "a name can't send escapes to the terminal" with scenarios {
+  with_files(
+    sample_rates.replace("step", `\u001b[2J`),
+    library.replace("Branch", `\u001b[2J`),
+    () => {
+      run = run_command("rates wall")
+      expect run.exit_code == 0 and not run.stdout.has(27)
+    },
+  )
 }

@@ -54,6 +54,9 @@ pub fn to_cents(amount: UnroundedUsd) -> Usd {
   Usd.from_decimal(amount, :half_up) else panic("dropping places can't overflow")
 }
 
+// Writes a measurement as people do, as in 1,012.5.
+pub fn amount<D: Decimal>(value: D) -> Text { value.text().without_trailing_zeros().with_commas() }
+
 expect to_cents(1.005) == 1.01 and to_cents(1.004999) == 1
 expect area_of(2.25, 0.25) == 0.5625
 expect area_of(100_000_000, 100_000_000) fails TooLarge {}

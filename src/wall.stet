@@ -1,6 +1,6 @@
 // A wall as staff describe it: upright strips, side by side, that each start at the ground.
 import json { Json }
-import ./units { Length, SquareFeet, area_of, plus, times }
+import ./units { Length, SquareFeet, amount, area_of, plus, times }
 
 pub type Ground = sidewalk | pavement | soil | slope | stairs
 
@@ -39,6 +39,20 @@ pub type Problem =
 
 // The first strip is number 1.
 pub data StripError { strip: Int, problem: Problem }
+
+StripError is Shown {
+  fn text(self) -> Text {
+    reason = match @problem {
+      :unknown_surface(name) => "the rates have no surface called \"{name}\""
+      :unknown_detail(name) => "the rates have no level of detail called \"{name}\""
+      :openings_dont_fit => "its windows and doors don't fit in it"
+      :out_of_reach(height, ground) =>
+        "no equipment reaches {amount(height)} ft and stands on {ground.name}"
+    }
+
+    "strip {@strip}: {reason}"
+  }
+}
 
 // The area that gets paint, in SquareFeet's units: the whole strip, less what's marked unpainted.
 pub spec fn area_to_paint(strip: Strip) -> Int {
