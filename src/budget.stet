@@ -1,4 +1,5 @@
 // The library's entry: `estimate` prices a wall at the given rates.
+import json { Json }
 import ./access { Assignment, Rental, assign, is_billed_once, is_safe, rentals_for }
 import ./fleet
 import ./permit { Permit }
@@ -30,6 +31,8 @@ pub data Budget {
   total: Usd,
   per_sq_ft: Usd?,  // the total for each painted square foot, if there are any
 }
+
+pub Budget is Json { writes_null = true }
 
 spec fn cents_in(items: Items) -> Int {
   items.preparation.units

@@ -11,9 +11,13 @@ import ./wall { Wall }
 type WallFiles = List<cli.File> where it.size > 0
 
 // Prints an itemized budget for each mural, and compares them. The files are JSON.
-data Options { rates: cli.File, walls: WallFiles }
+data Options {
+  rates: cli.File,
+  walls: WallFiles,
+  as_json: Bool,  // print the budgets as a JSON list
+}
 
-Options is cli.Cli { rates as "RATES", walls as "WALL" }
+Options is cli.Cli { rates as "RATES", walls as "WALL", as_json as "--json" }
 
 data Failure { exit_code: u8, message: Text }
 
@@ -35,7 +39,12 @@ fn budget_for(file: cli.File, prices: Rates) -> Budget {
 fn run(options: Options) {
   prices = load<Rates>(options.rates)
   budgets = options.walls.map(file => budget_for(file, prices))
-  output = report.of(budgets)
+  output = if options.as_json {
+    json.pretty(json.encode(budgets)) + "\n"
+  } else {
+    report.of(budgets)
+  }
+
   io.with_stdout(add => add(output)) catch e {
     fail Failure { exit_code: 3, message: "the output is incomplete: {e}" }
   }

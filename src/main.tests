@@ -1,5 +1,7 @@
 // These tests run the real main on a simulated machine.
+import json
 import server/scenarios { CommandResult, run_command }
+import ./units { Usd }
 
 const sample_rates: Str = embed "../examples/rates.json"
 const library: Str = embed "../examples/library.json"
@@ -34,6 +36,18 @@ test "several walls are compared" with scenarios {
       "Branch library  1,034.5    18  $28,721.77     $27.76",
       "Rail underpass    1,532    20  $33,259.82     $21.71",
     ]
+  })
+}
+
+test "--json gives the same budgets to other programs" with scenarios {
+  with_files(sample_rates, library, () => {
+    output = json.parse(run_command("--json rates wall underpass").stdout)
+    first = output.root().item(0)
+    expect first.at("total").decode<Usd>() == 28_721.77
+    expect first.at("items").at("paint").at("cans").int() == 8
+    expect first.at("items").at("rentals").at("scissor lift").at("delivery").decode<Usd>() == 250
+    expect first.at("strips").item(1).at("access").at("machine").text() == "scissor lift"
+    expect output.root().item(1).at("total").decode<Usd>() == 33_259.82
   })
 }
 
