@@ -32,7 +32,7 @@ pub data Budget {
   per_sq_ft: Usd?,  // the total for each painted square foot, if there are any
 }
 
-pub Budget is Json { writes_null = true }
+pub Budget is Json
 
 spec fn cents_in(items: Items) -> Int {
   items.preparation.units
