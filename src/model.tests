@@ -3,8 +3,8 @@
 import ./budget { estimate }
 import ./rates { Detail, Machine, Rates, Surface }
 import ./samples { round_rates }
-import ./units { Feet, Usd }
-import ./wall { Ground, Opening, Strip, StripError, Wall }
+import ./units { Feet, TooLarge, Usd }
+import ./wall { Ground, Opening, Strip, StripError, Strips, Wall }
 
 // Heights and reaches come from the same few values, so that they're often equal.
 type Level = Int where 1 <= it <= 6
@@ -197,15 +197,23 @@ test "cutting the strips in two and reordering them changes no item" (
   expect cut.total == whole.total and cut.working_days == whole.working_days
 }
 
+// The strip is given rates and a machine, so that only its size or its openings can be refused.
 test "any numbers at all give a budget that isn't negative, or a refusal" (
   strip: Strip,
   surface: Surface,
   detail: Detail,
+  machine: Machine,
   any_rates: Rates,
 ) {
   var prices = any_rates
   prices.surfaces[strip.surface] = surface
   prices.details[strip.detail] = detail
-  priced = estimate(Wall { name: "Wall", strips: [strip, strip] }, prices) catch _ { return }
+  prices.equipment["fits"] = Machine { ..machine, reach: strip.height, stands_on: [strip.ground] }
+  strips: Strips = [Strip { ..strip, openings: [] }, strip]
+  priced = estimate(Wall { name: "Wall", strips }, prices) catch e {
+    expect e is TooLarge(_) | StripError(StripError { strip: 2, problem: :openings_dont_fit })
+    return
+  }
+
   expect 0 <= priced.subtotal <= priced.total
 }
