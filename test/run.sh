@@ -18,5 +18,17 @@ expect_text() {
   grep -qF -- "$2" "$1" || { echo "expected '$2' in $1, but got: $(cat "$1")"; exit 1; }
 }
 
+examples=$(dirname "$0")/../examples
+
+expect_exit 0 "$PROGRAM" "$examples/rates.json" "$examples/library.json"
+diff "$examples/library.txt" out
+
+sed 's/"height": 28/"height": 99/' "$examples/library.json" > tall.json
+expect_exit 1 "$PROGRAM" "$examples/rates.json" tall.json
+expect_text err 'strip 2: no equipment reaches 99 ft'
+
+expect_exit 2 "$PROGRAM" "$examples/rates.json" missing
+expect_text err 'no such file or folder'
+
 expect_exit 0 "$PROGRAM" --help
 expect_text out usage
