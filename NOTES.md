@@ -23,3 +23,17 @@ The spec is a short brief. These are the guesses that the owner is most likely t
 4. A window or a door that's marked as unpainted adds no paint cost.
 5. The total is the sum of the items, to the cent.
 6. Budgets are comparable: the same wall costs the same, however it's cut into strips.
+
+## Other rules
+- Amounts are added up exactly, and rounded once for each item: money to the nearest cent, with a half
+  going up, and cans and days up to a whole one.
+- Each machine's days are rounded up separately, so together they can exceed the working days.
+- Of two hired machines with the same daily rate, a strip goes to the one whose name sorts first.
+- Paint is counted as one product, and not by color.
+- The artist's fee pays for the painting and coating. Other labor belongs in the cost of preparation.
+- Equipment has to reach a strip's full height, even if there's an unpainted window at the top.
+- A strip that's all unpainted needs no equipment and no permit.
+- Openings have no position. Each must be no wider or taller than its strip, and together they can't
+  exceed its area. Describe one that crosses two strips as a part in each.
+- An unknown or repeated field in a file is refused, and so is a wall with no strips.
+- If any wall is refused, no budget is printed.
