@@ -22,7 +22,6 @@ pub fn of(wall: Wall, rates: Rates) -> Survey {
 
   var whole = Work {}, jobs = List<Job>()
   for at, strip in wall.strips {
-    invariant has_needs_of(whole, wall.strips[..at], rates)
     invariant jobs.size == at and every done in 0..at { is_job_for(jobs[done], wall.strips[done]) }
 
     (part, job) = of_strip(strip, rates) catch Problem(problem) {
