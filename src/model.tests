@@ -1,10 +1,13 @@
 // Compares `estimate` with a slow, plain model on generated walls. The model is written from
 // the rules, works in plain integers, and tries every set of machines.
-import ./budget { estimate }
-import ./rates { Detail, Machine, Rates, Surface }
+import ./access { Access, Assignment, Job, Rental }
+import ./budget { Budget, Items, estimate }
+import ./permit { Permit }
+import ./rates { Detail, Machine, Product, Rates, Surface }
 import ./samples { round_rates }
-import ./units { Feet, TooLarge, Usd }
-import ./wall { Ground, Opening, Strip, StripError, Strips, Wall }
+import ./supplies { Purchase }
+import ./units { Feet, Minutes, SquareFeet, TooLarge, Usd }
+import ./wall { Ground, Opening, Problem, Strip, StripError, Strips, Wall }
 
 // Heights and reaches come from the same few values, so that they're often equal.
 type Level = Int where 1 <= it <= 6
@@ -92,52 +95,92 @@ fn area(strip: Strip) -> Int {
   strip.width.units * strip.height.units - bare.sum(o => o.count * o.width.units * o.height.units)
 }
 
-fn days_for(strips: [Strip], rates: Rates) -> Int {
-  millionths_of_minutes = strips.sum(
-    strip => area(strip) * (
-      rates.surfaces[strip.surface].preparation_minutes_per_sq_ft.units
-        + rates.details[strip.detail].minutes_per_sq_ft.units
-        + rates.coating_coats * rates.coating_minutes_per_sq_ft.units
-    )
+// In millionths of a minute.
+fn time_for(strip: Strip, rates: Rates) -> Int {
+  area(strip) * (
+    rates.surfaces[strip.surface].preparation_minutes_per_sq_ft.units
+      + rates.details[strip.detail].minutes_per_sq_ft.units
+      + rates.coating_coats * rates.coating_minutes_per_sq_ft.units
   )
-  (millionths_of_minutes * 100).ceil_div(rates.hours_per_day.units * 60 * 1_000_000)
+}
+
+fn days_for(strips: [Strip], rates: Rates) -> Int {
+  time = strips.sum(strip => time_for(strip, rates))
+  (time * 100).ceil_div(rates.hours_per_day.units * 60 * 1_000_000)
+}
+
+// Returns none if the strip needs a machine, and none of those that are hired will do.
+fn access_with(hired: [Text], strip: Strip, rates: Rates) -> Access? {
+  if area(strip) == 0 { return :nothing_to_paint }
+  if strip.height <= rates.reach_on_foot { return :on_foot }
+
+  able = hired.sorted().filter(name => {
+    machine = rates.equipment[name]
+    machine.reach >= strip.height and machine.stands_on.has(strip.ground)
+  })
+
+  lowest_rate = try able.map(name => rates.equipment[name].daily_rate).min()
+  :machine(try able.first_where(name => rates.equipment[name].daily_rate == lowest_rate))
+}
+
+data Plan { access: List<Access>, rentals: Map<Text, Rental> }
+
+fn Plan.cents(self) -> Int {
+  @rentals.values().sum(rental => rental.rent.units + rental.delivery.units)
 }
 
 // Returns none if these machines leave a strip out of reach.
-fn cents_to_hire(machines: [Machine], strips: [Strip], rates: Rates) -> Int? {
-  var shares = List.filled(machines.size, List<Strip>())
+fn plan_with(hired: [Text], strips: [Strip], rates: Rates) -> Plan? {
+  var access = List<Access>(), shares = Map<Text, List<Strip>>()
   for strip in strips {
-    if strip.height <= rates.reach_on_foot { continue }
-
-    var best: Int? = none
-    for at, machine in machines {
-      if machine.reach < strip.height or not machine.stands_on.has(strip.ground) { continue }
-      if best is some(other) and machines[other].daily_rate <= machine.daily_rate { continue }
-      best = at
-    }
-
-    shares[try best].push(strip)
+    chosen = try access_with(hired, strip, rates)
+    if chosen is :machine(name) { shares.get_or_insert(name, []).push(strip) }
+    access.push(chosen)
   }
 
-  var cents = 0
-  for at, machine in machines {
-    cents += machine.delivery.units + machine.daily_rate.units * days_for(shares[at], rates)
+  var rentals = Map<Text, Rental>()
+  for name, share in shares {
+    machine = rates.equipment[name]
+    days = days_for(share, rates)
+    rent = Usd.units(days * machine.daily_rate.units)
+    rentals[name] = Rental { kind: machine.kind, days, rent, delivery: machine.delivery }
   }
 
-  cents
+  Plan { access, rentals }
 }
 
-fn every_set_of(machines: [Machine]) -> List<List<Machine>> {
-  var sets: List<List<Machine>> = [[]]
-  for machine in machines { sets += sets.map(set => set + [machine]) }
+fn every_set_of(names: [Text]) -> List<List<Text>> {
+  var sets: List<List<Text>> = [[]]
+  for name in names { sets += sets.map(set => set + [name]) }
   sets
 }
 
-fn total_cents(strips: [Strip], rates: Rates) -> Int? {
-  var cents = try every_set_of(rates.equipment.values())
-    .filter_map(set => cents_to_hire(set, strips, rates))
-    .min()
+// There are several if they cost the same, and the rules allow any of them.
+fn cheapest_plans(strips: [Strip], rates: Rates) -> List<Plan> {
+  plans = every_set_of(rates.equipment.keys()).filter_map(set => plan_with(set, strips, rates))
+  least = plans.map(plan => plan.cents()).min()
+  plans.filter(plan => plan.cents() == least)
+}
 
+fn cans_for(need: Int, product: Product) -> Purchase {
+  var cans = 0
+  while cans * product.sq_ft_per_can * 1_000_000 < need { cans += 1 }
+  Purchase { cans, cost: Usd.units(cans * product.can_price.units) }
+}
+
+fn permit_for(strips: [Strip], rates: Rates) -> Permit? {
+  days = days_for(strips.filter(strip => strip.ground == :sidewalk), rates)
+  if days == 0 { return none }
+
+  fees = rates.sidewalk_permit
+  Permit { days, cost: Usd.units(fees.application_fee.units + days * fees.daily_fee.units) }
+}
+
+fn nearest_cent(cents: Int, divided_by: Int) -> Usd {
+  Usd.units((2 * cents + divided_by) / (2 * divided_by))
+}
+
+fn items_with(plan: Plan, strips: [Strip], rates: Rates) -> Items {
   var preparation = 0, fee = 0, primer = 0, paint = 0, coating = 0
   for strip in strips {
     surface = rates.surfaces[strip.surface]
@@ -149,38 +192,79 @@ fn total_cents(strips: [Strip], rates: Rates) -> Int? {
     coating += area(strip) * surface.texture.units * rates.coating_coats
   }
 
-  cents += (preparation + 5000) / 10_000 + (fee + 5000) / 10_000
-  for (need, product) in [(primer, rates.primer), (paint, rates.paint), (coating, rates.coating)] {
-    var left = need
-    while left > 0 {
-      left -= product.sq_ft_per_can * 1_000_000
-      cents += product.can_price.units
-    }
+  Items {
+    preparation: nearest_cent(preparation, divided_by: 10_000),
+    primer: cans_for(primer, rates.primer),
+    paint: cans_for(paint, rates.paint),
+    coating: cans_for(coating, rates.coating),
+    rentals: plan.rentals,
+    permit: permit_for(strips, rates),
+    artist_fee: nearest_cent(fee, divided_by: 10_000),
   }
-
-  permit_days = days_for(strips.filter(strip => strip.ground == :sidewalk), rates)
-  fees = rates.sidewalk_permit
-  if permit_days > 0 {
-    cents += fees.application_fee.units + permit_days * fees.daily_fee.units
-  }
-
-  cents + (cents * rates.contingency_percent.units + 5000) / 10_000
 }
 
-test "the total and the days match the model" (
+fn job_for(strip: Strip, rates: Rates) -> Job {
+  Job {
+    width: strip.width,
+    height: strip.height,
+    ground: strip.ground,
+    painted_sq_ft: SquareFeet.units(area(strip)),
+    minutes: Minutes.units(time_for(strip, rates)),
+  }
+}
+
+fn budget_with(plan: Plan, mural: Wall, rates: Rates) -> Budget {
+  items = items_with(plan, mural.strips, rates)
+  costs = [items.preparation, items.primer.cost, items.paint.cost, items.coating.cost]
+  subtotal = costs.sum(cost => cost.units)
+    + plan.cents()
+    + (items.permit?.cost.units else 0)
+    + items.artist_fee.units
+  contingency = nearest_cent(subtotal * rates.contingency_percent.units, divided_by: 10_000)
+  total = subtotal + contingency.units
+  painted = mural.strips.sum(area)
+  Budget {
+    wall: mural.name,
+    painted_sq_ft: SquareFeet.units(painted),
+    working_days: days_for(mural.strips, rates),
+    strips: List.filled_by(mural.strips.size, at => Assignment {
+      job: job_for(mural.strips[at], rates),
+      access: plan.access[at],
+    }),
+    items,
+    subtotal: Usd.units(subtotal),
+    contingency,
+    total: Usd.units(total),
+    per_sq_ft: if painted > 0 { nearest_cent(total * 10_000, divided_by: painted) } else { none },
+  }
+}
+
+fn expect_as_modeled(mural: Wall, prices: Rates) {
+  everything = prices.equipment.keys()
+  if mural.strips.find_where(strip => access_with(everything, strip, prices) is none) is some(at) {
+    problem = Problem.out_of_reach(mural.strips[at].height, mural.strips[at].ground)
+    _ = estimate(mural, prices) catch StripError(refusal) {
+      expect refusal == StripError { strip: at + 1, problem }
+      return
+    }
+
+    panic("strip {at + 1} is out of reach, and yet the wall got a budget")
+  }
+
+  priced = estimate(mural, prices)
+  access = priced.strips.map(strip => strip.access)
+  plans = cheapest_plans(mural.strips, prices)
+  plan = plans.first_where(each_one => each_one.access == access) else plans[0]
+  expect priced == budget_with(plan, mural, prices)
+}
+
+test "every item and every strip's machine match the model" (
   sketches: StripSketches,
   machines: MachineSketches,
   has_crane: Bool,
 ) {
   mural = Wall { name: "Wall", strips: sketches.map(strip_from) }
-  prices = rates_from(machines, has_crane)
-  if total_cents(mural.strips, prices) is some(cents) {
-    priced = estimate(mural, prices)
-    expect priced.total.units == cents
-    expect priced.working_days == days_for(mural.strips, prices)
-  } else {
-    expect estimate(mural, prices) fails StripError { problem: :out_of_reach(_, _), .. }
-  }
+  expect_as_modeled(mural, rates_from(machines, has_crane))
 }
 
 test "cutting the strips in two and reordering them changes no item" (
