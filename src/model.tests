@@ -4,90 +4,10 @@ import ./access { Access, Assignment, Job, Rental }
 import ./budget { Budget, Items, estimate }
 import ./permit { Permit }
 import ./rates { Detail, Machine, Product, Rates, Surface }
-import ./samples { round_rates }
+import ./sketches { MachineSketches, StripSketches, rates_from, wall_from }
 import ./supplies { Purchase }
-import ./units { Feet, Minutes, SquareFeet, TooLarge, Usd }
-import ./wall { Ground, Opening, Problem, Strip, StripError, Strips, Wall }
-
-// Heights and reaches come from the same few values, so that they're often equal.
-type Level = Int where 1 <= it <= 6
-type Hundredths = Int where 100 <= it <= 4000
-type Dollars = Int where 0 <= it <= 300
-
-data StripSketch {
-  width: Hundredths,
-  level: Level,
-  is_brick: Bool,
-  is_simple: Bool,
-  ground: Ground,
-  window_is_painted: Bool?,
-}
-
-data MachineSketch { level: Level, avoids: [Ground?; 2], daily_rate: Dollars, delivery: Dollars }
-
-type StripSketches = List<StripSketch> where 1 <= it.size <= 8
-type MachineSketches = List<MachineSketch> where it.size <= 6
-
-fn strip_from(sketch: StripSketch) -> Strip {
-  var openings = List<Opening>()
-  if sketch.window_is_painted is some(painted) {
-    openings.push(Opening { kind: :window, width: 0.49, height: 3.33, count: 2, painted })
-  }
-
-  Strip {
-    width: Feet.units(sketch.width),
-    height: Feet.units(555 * sketch.level),
-    surface: if sketch.is_brick { "brick" } else { "stucco" },
-    detail: if sketch.is_simple { "simple" } else { "fine" },
-    ground: sketch.ground,
-    openings,
-  }
-}
-
-// With a crane, every strip can be reached.
-fn rates_from(machines: [MachineSketch], has_crane: Bool) -> Rates {
-  var rates = Rates {
-    ..round_rates(),
-    equipment: Map(),
-    hours_per_day: 7.25,
-    contingency_percent: 12.5,
-  }
-
-  rates.surfaces["stucco"] = Surface {
-    preparation_per_sq_ft: 0.37,
-    preparation_minutes_per_sq_ft: 0.71,
-    primer_coats: 2,
-    texture: 1.43,
-  }
-
-  rates.details["fine"] = Detail {
-    paint_coats: 3,
-    minutes_per_sq_ft: 9.19,
-    artist_fee_per_sq_ft: 23.99,
-  }
-
-  for at, sketch in machines {
-    rates.equipment["machine {at}"] = Machine {
-      kind: :lift,
-      reach: Feet.units(555 * sketch.level),
-      stands_on: Ground.all.filter(ground => not sketch.avoids.has(ground)),
-      daily_rate: Usd(sketch.daily_rate),
-      delivery: Usd(sketch.delivery),
-    }
-  }
-
-  if has_crane {
-    rates.equipment["the crane"] = Machine {
-      kind: :lift,
-      reach: 99,
-      stands_on: copy Ground.all,
-      daily_rate: 250,
-      delivery: 500,
-    }
-  }
-
-  rates
-}
+import ./units { Minutes, SquareFeet, TooLarge, Usd }
+import ./wall { Problem, Strip, StripError, Strips, Wall }
 
 // In ten-thousandths of a square foot.
 fn area(strip: Strip) -> Int {
@@ -259,26 +179,11 @@ fn expect_as_modeled(mural: Wall, prices: Rates) {
 }
 
 test "every item and every strip's machine match the model" (
-  sketches: StripSketches,
+  strips: StripSketches,
   machines: MachineSketches,
   has_crane: Bool,
 ) {
-  mural = Wall { name: "Wall", strips: sketches.map(strip_from) }
-  expect_as_modeled(mural, rates_from(machines, has_crane))
-}
-
-test "cutting the strips in two and reordering them changes no item" (
-  sketches: StripSketches,
-  machines: MachineSketches,
-) {
-  strips = sketches.map(strip_from)
-  slivers = strips.map(strip => Strip { ..strip, width: 0.37, openings: [] })
-  remainders = strips.map(strip => Strip { ..strip, width: strip.width - 0.37 })
-  prices = rates_from(machines, has_crane: true)
-  whole = estimate(Wall { name: "Whole", strips }, prices)
-  cut = estimate(Wall { name: "Cut", strips: slivers.reversed() + remainders }, prices)
-  expect cut.items == whole.items
-  expect cut.total == whole.total and cut.working_days == whole.working_days
+  expect_as_modeled(wall_from(strips), rates_from(machines, has_crane))
 }
 
 // The strip is given rates and a machine, so that only its size or its openings can be refused.

@@ -1,0 +1,54 @@
+// Compares the budgets of two walls that differ in one way.
+import random
+import ./budget { Budget, estimate }
+import ./samples { brick_strip, round_rates }
+import ./sketches { MachineSketches, StripSketch, StripSketches, rates_from, wall_from }
+import ./wall { Opening, Strip, Wall }
+
+// A cut is placed by a number of hundredths of a foot, which wraps around if it's past the end.
+type Cut = from_left(u16) | from_right(u16) | after_bay(u8)
+type Cuts = List<Cut> where it.size <= 4
+
+fn pieces_of(sketch: StripSketch, cuts: [Cut]) -> List<Strip> {
+  width = sketch.width()
+  var edges: List<Int> = [0, width]
+  for cut in cuts {
+    edges.push_unique(match cut {
+      :from_left(distance) => Int(distance) % width
+      :from_right(distance) => width - Int(distance) % width
+      :after_bay(at) => sketch.bays[..=Int(at) % sketch.bays.size].sum(bay => bay.width)
+    })
+  }
+
+  edges.sort()
+  List.filled_by(edges.size - 1, at => sketch.between(edges[at], edges[at + 1]))
+}
+
+fn expect_same_but_for_strips(a: Budget, b: Budget) {
+  expect Budget { ..a, strips: [] } == Budget { ..b, strips: [] }
+}
+
+test "cutting the strips anywhere and shuffling them changes nothing but the list of strips" (
+  strips: StripSketches,
+  cuts: Cuts,
+  seed: u64,
+  machines: MachineSketches,
+) {
+  var pieces = strips.flat_map(sketch => pieces_of(sketch, cuts)), rng = random.new(seed)
+  rng.shuffle(edit pieces)
+  prices = rates_from(machines, has_crane: true)
+  whole = wall_from(strips)
+  cut = Wall { ..whole, strips: pieces }
+  expect_same_but_for_strips(estimate(cut, prices), estimate(whole, prices))
+}
+
+test "a cut can go through a window, and leave a strip that's all window" {
+  window = Opening { kind: :window, width: 6, height: 20, painted: false }
+  whole = Strip { ..brick_strip(10, 20, :sidewalk), openings: [window] }
+  glass = Strip { ..whole, width: 2.5, openings: [Opening { ..window, width: 2.5 }] }
+  rest = Strip { ..whole, width: 7.5, openings: [Opening { ..window, width: 3.5 }] }
+
+  cut = estimate(Wall { name: "Wall", strips: [glass, rest] }, round_rates())
+  expect cut.strips.map(strip => strip.access) == [:nothing_to_paint, :machine("lift")]
+  expect_same_but_for_strips(cut, estimate(Wall { name: "Wall", strips: [whole] }, round_rates()))
+}

@@ -1,0 +1,123 @@
+// Walls and rates for generated tests. Each is built from a sketch, whose types only allow sizes
+// that could be real, and which has few choices wherever a tie or a boundary matters.
+import ./rates { Detail, Machine, Rates, Surface }
+import ./samples { round_rates }
+import ./units { Feet, Usd }
+import ./wall { Ground, Opening, OpeningKind, Strip, Wall }
+
+// Heights and reaches come from the same few values, so that they're often equal.
+pub type Level = Int where 1 <= it <= 6
+pub type Hundredths = Int where 100 <= it <= 4000
+pub type Dollars = Int where 0 <= it <= 300
+pub type Few = Int where 1 <= it <= 3
+
+// What takes up a bay, from one side of it to the other.
+pub type Filling =
+  | solid
+  | stacked(OpeningKind, Few, Bool)  // that many openings above each other, and if they're painted
+  | full_height(OpeningKind, Bool)
+
+// A strip is a row of bays, which gives each opening a position for a cut to go through.
+pub data Bay { width: Hundredths, filling: Filling }
+
+pub type Bays = List<Bay> where 1 <= it.size <= 3
+
+pub data StripSketch {
+  bays: Bays,
+  level: Level,
+  is_a_hair_higher: Bool,
+  is_brick: Bool,
+  is_simple: Bool,
+  ground: Ground,
+}
+
+pub data MachineSketch {
+  level: Level,
+  avoids: [Ground?; 2],
+  daily_rate: Dollars,
+  delivery: Dollars,
+}
+
+pub type StripSketches = List<StripSketch> where 1 <= it.size <= 8
+pub type MachineSketches = List<MachineSketch> where it.size <= 6
+
+fn height_at(level: Int) -> Feet { Feet.units(555 * level) }
+
+// In hundredths of a foot.
+pub fn StripSketch.width(self) -> Int { @bays.sum(bay => bay.width) }
+
+// The part of the strip between two points, with the part of each opening that lies there.
+pub fn StripSketch.between(self, from: Int, to: Int) -> Strip {
+  height = height_at(@level) + if @is_a_hair_higher { Feet(0.01) } else { Feet(0) }
+  var openings = List<Opening>(), left = 0
+  for bay in @bays {
+    width = Feet.units(min(to, left + bay.width) - max(from, left))
+    left += bay.width
+    if width <= 0 { continue }
+
+    match bay.filling {
+      :solid => {}
+      :stacked(kind, count, painted) =>
+        openings.push(Opening { kind, width, height: 1.83, count, painted })
+      :full_height(kind, painted) => openings.push(Opening { kind, width, height, painted })
+    }
+  }
+
+  Strip {
+    width: Feet.units(to - from),
+    height,
+    surface: if @is_brick { "brick" } else { "stucco" },
+    detail: if @is_simple { "simple" } else { "fine" },
+    ground: @ground,
+    openings,
+  }
+}
+
+pub fn wall_from(sketches: StripSketches) -> Wall {
+  Wall { name: "Wall", strips: sketches.map(sketch => sketch.between(0, sketch.width())) }
+}
+
+// With a crane, every strip can be reached.
+pub fn rates_from(machines: [MachineSketch], has_crane: Bool) -> Rates {
+  var rates = Rates {
+    ..round_rates(),
+    equipment: Map(),
+    hours_per_day: 7.25,
+    contingency_percent: 12.5,
+  }
+
+  rates.surfaces["stucco"] = Surface {
+    preparation_per_sq_ft: 0.37,
+    preparation_minutes_per_sq_ft: 0.71,
+    primer_coats: 2,
+    texture: 1.43,
+  }
+
+  rates.details["fine"] = Detail {
+    paint_coats: 3,
+    minutes_per_sq_ft: 9.19,
+    artist_fee_per_sq_ft: 23.99,
+  }
+
+  for at, sketch in machines {
+    rates.equipment["machine {at}"] = Machine {
+      kind: :lift,
+      reach: height_at(sketch.level),
+      stands_on: Ground.all.filter(ground => not sketch.avoids.has(ground)),
+      daily_rate: Usd(sketch.daily_rate),
+      delivery: Usd(sketch.delivery),
+    }
+  }
+
+  if has_crane {
+    rates.equipment["the crane"] = Machine {
+      kind: :lift,
+      reach: 99,
+      stands_on: copy Ground.all,
+      daily_rate: 250,
+      delivery: 500,
+    }
+  }
+
+  rates
+}
