@@ -1,8 +1,9 @@
-// Compares the budgets of two walls that differ in one way.
+// Compares two budgets whose walls or rates differ in one way.
 import random
 import ./budget { Budget, estimate }
+import ./rates { Rates }
 import ./samples { brick_strip, round_rates }
-import ./sketches { MachineSketches, StripSketch, StripSketches, rates_from, wall_from }
+import ./sketches { RatesSketch, StripSketch, StripSketches, rates_from, wall_from }
 import ./wall { Opening, Strip, Wall }
 
 // A cut is placed by a number of hundredths of a foot, which wraps around if it's past the end.
@@ -32,11 +33,11 @@ test "cutting the strips anywhere and shuffling them changes nothing but the lis
   strips: StripSketches,
   cuts: Cuts,
   seed: u64,
-  machines: MachineSketches,
+  terms: RatesSketch,
 ) {
   var pieces = strips.flat_map(sketch => pieces_of(sketch, cuts)), rng = random.new(seed)
   rng.shuffle(edit pieces)
-  prices = rates_from(machines, has_crane: true)
+  prices = rates_from(terms, has_crane: true)
   whole = wall_from(strips)
   cut = Wall { ..whole, strips: pieces }
   expect_same_but_for_strips(estimate(cut, prices), estimate(whole, prices))
@@ -51,4 +52,16 @@ test "a cut can go through a window, and leave a strip that's all window" {
   cut = estimate(Wall { name: "Wall", strips: [glass, rest] }, round_rates())
   expect cut.strips.map(strip => strip.access) == [:nothing_to_paint, :machine("lift")]
   expect_same_but_for_strips(cut, estimate(Wall { name: "Wall", strips: [whole] }, round_rates()))
+}
+
+test "the order of the equipment in the rates changes nothing" (
+  strips: StripSketches,
+  terms: RatesSketch,
+  seed: u64,
+) {
+  prices = rates_from(terms, has_crane: true)
+  var names = prices.equipment.keys(), rng = random.new(seed)
+  rng.shuffle(edit names)
+  shuffled = Rates { ..prices, equipment: Map.of(names, name => (name, prices.equipment[name])) }
+  expect estimate(wall_from(strips), shuffled) == estimate(wall_from(strips), prices)
 }

@@ -4,7 +4,7 @@ import ./access { Access, Assignment, Job, Rental }
 import ./budget { Budget, Items, estimate }
 import ./permit { Permit }
 import ./rates { Detail, Machine, Product, Rates, Surface }
-import ./sketches { MachineSketches, StripSketches, rates_from, wall_from }
+import ./sketches { RatesSketch, StripSketches, rates_from, wall_from }
 import ./supplies { Purchase }
 import ./units { Minutes, SquareFeet, TooLarge, Usd }
 import ./wall { Problem, Strip, StripError, Strips, Wall }
@@ -180,10 +180,10 @@ fn expect_as_modeled(mural: Wall, prices: Rates) {
 
 test "every item and every strip's machine match the model" (
   strips: StripSketches,
-  machines: MachineSketches,
+  terms: RatesSketch,
   has_crane: Bool,
 ) {
-  expect_as_modeled(wall_from(strips), rates_from(machines, has_crane))
+  expect_as_modeled(wall_from(strips), rates_from(terms, has_crane))
 }
 
 // The strip is given rates and a machine, so that only its size or its openings can be refused.

@@ -1,15 +1,16 @@
 // Walls and rates for generated tests. Each is built from a sketch, whose types only allow sizes
 // that could be real, and which has few choices wherever a tie or a boundary matters.
-import ./rates { Detail, Machine, Rates, Surface }
+import ./rates { Detail, Machine, MachineKind, PermitFees, Rates, Surface }
 import ./samples { round_rates }
-import ./units { Feet, Usd }
+import ./units { Factor, Feet, Usd }
 import ./wall { Ground, Opening, OpeningKind, Strip, Wall }
 
 // Heights and reaches come from the same few values, so that they're often equal.
 pub type Level = Int where 1 <= it <= 6
 pub type Hundredths = Int where 100 <= it <= 4000
-pub type Dollars = Int where 0 <= it <= 300
+pub type Cents = Int where 0 <= it <= 30_000
 pub type Few = Int where 1 <= it <= 3
+pub type FewOrNone = Int where 0 <= it <= 3
 
 // What takes up a bay, from one side of it to the other.
 pub type Filling =
@@ -31,15 +32,7 @@ pub data StripSketch {
   ground: Ground,
 }
 
-pub data MachineSketch {
-  level: Level,
-  avoids: [Ground?; 2],
-  daily_rate: Dollars,
-  delivery: Dollars,
-}
-
 pub type StripSketches = List<StripSketch> where 1 <= it.size <= 8
-pub type MachineSketches = List<MachineSketch> where it.size <= 6
 
 fn height_at(level: Int) -> Feet { Feet.units(555 * level) }
 
@@ -77,19 +70,58 @@ pub fn wall_from(sketches: StripSketches) -> Wall {
   Wall { name: "Wall", strips: sketches.map(sketch => sketch.between(0, sketch.width())) }
 }
 
+// The round prices make ties likely, both between two machines and between two sets of them.
+pub type PriceSketch = round(FewOrNone) | exactly(Cents)
+
+fn PriceSketch.usd(self) -> Usd {
+  match self {
+    :round(fifties) => Usd(50 * fifties)
+    :exactly(cents) => Usd.units(cents)
+  }
+}
+
+pub data MachineSketch {
+  initial: Few,  // so that the names aren't listed in order
+  kind: MachineKind,
+  level: Level,
+  avoids: [Ground?; 2],
+  daily_rate: PriceSketch,
+  delivery: PriceSketch,
+}
+
+pub type MachineSketches = List<MachineSketch> where it.size <= 6
+pub type QuarterHours = Int where 1 <= it <= 96
+
+pub data RatesSketch {
+  machines: MachineSketches,
+  level_on_foot: FewOrNone,
+  stucco_primer_coats: FewOrNone,
+  coating_coats: FewOrNone,
+  day: QuarterHours,
+  application_fee: PriceSketch,
+  daily_fee: PriceSketch,
+  contingency: Cents,  // for each hundred dollars
+}
+
 // With a crane, every strip can be reached.
-pub fn rates_from(machines: [MachineSketch], has_crane: Bool) -> Rates {
+pub fn rates_from(sketch: RatesSketch, has_crane: Bool) -> Rates {
   var rates = Rates {
     ..round_rates(),
+    coating_coats: sketch.coating_coats,
     equipment: Map(),
-    hours_per_day: 7.25,
-    contingency_percent: 12.5,
+    reach_on_foot: height_at(sketch.level_on_foot),
+    sidewalk_permit: PermitFees {
+      application_fee: sketch.application_fee.usd(),
+      daily_fee: sketch.daily_fee.usd(),
+    },
+    hours_per_day: Factor.units(25 * sketch.day),
+    contingency_percent: Factor.units(sketch.contingency),
   }
 
   rates.surfaces["stucco"] = Surface {
     preparation_per_sq_ft: 0.37,
     preparation_minutes_per_sq_ft: 0.71,
-    primer_coats: 2,
+    primer_coats: sketch.stucco_primer_coats,
     texture: 1.43,
   }
 
@@ -99,13 +131,13 @@ pub fn rates_from(machines: [MachineSketch], has_crane: Bool) -> Rates {
     artist_fee_per_sq_ft: 23.99,
   }
 
-  for at, sketch in machines {
-    rates.equipment["machine {at}"] = Machine {
-      kind: :lift,
-      reach: height_at(sketch.level),
-      stands_on: Ground.all.filter(ground => not sketch.avoids.has(ground)),
-      daily_rate: Usd(sketch.daily_rate),
-      delivery: Usd(sketch.delivery),
+  for at, machine in sketch.machines {
+    rates.equipment["machine {machine.initial}{at}"] = Machine {
+      kind: machine.kind,
+      reach: height_at(machine.level),
+      stands_on: Ground.all.filter(ground => not machine.avoids.has(ground)),
+      daily_rate: machine.daily_rate.usd(),
+      delivery: machine.delivery.usd(),
     }
   }
 
