@@ -3,6 +3,7 @@ import ./rates { Machine, MachineKind, Rates }
 import ./supplies { whole_days }
 import ./units { Length, Minutes, SquareFeet, Usd, plus, times }
 import ./wall { Ground, Problem, Strip, area_to_paint }
+import ./work { time_needed }
 
 pub type Access = nothing_to_paint | on_foot | machine(Text)
 
@@ -44,18 +45,20 @@ pub spec fn is_safe(access: Access, strip: Strip, rates: Rates) -> Bool {
   }
 }
 
-pub spec fn is_job_for(job: Job, strip: Strip) -> Bool {
-  job.height == strip.height
+pub spec fn is_job_for(job: Job, strip: Strip, rates: Rates) -> Bool {
+  job.width == strip.width
+    and job.height == strip.height
     and job.ground == strip.ground
     and job.painted_sq_ft.units == area_to_paint(strip)
+    and job.minutes.units == time_needed(strip, rates)
 }
 
 // Gives each job to the first machine in the fleet that can do it.
 pub fn assign(jobs: [Job], fleet: [Text], rates: Rates) -> List<Assignment> {
-  claim result.size == jobs.size
+  claim result.size == jobs.size and every at, job in jobs { result[at].job == job }
   claim every at, job in jobs {
     every strip: Strip {
-      if is_job_for(job, strip) { is_safe(result[at].access, strip, rates) }
+      if is_job_for(job, strip, rates) { is_safe(result[at].access, strip, rates) }
     }
   }
 
@@ -64,7 +67,7 @@ pub fn assign(jobs: [Job], fleet: [Text], rates: Rates) -> List<Assignment> {
 
 fn access_to(job: Job, fleet: [Text], rates: Rates) -> Access {
   claim every strip: Strip {
-    if is_job_for(job, strip) { is_safe(result, strip, rates) }
+    if is_job_for(job, strip, rates) { is_safe(result, strip, rates) }
   }
 
   if job.painted_sq_ft == 0 { return :nothing_to_paint }

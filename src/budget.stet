@@ -1,14 +1,14 @@
 // The library's entry: `estimate` prices a wall at the given rates.
 import json { Json }
-import ./access { Assignment, Rental, assign, is_billed_once, is_safe, rentals_for }
+import ./access { Assignment, Rental, assign, is_billed_once, is_job_for, is_safe, rentals_for }
 import ./fleet
 import ./permit { Permit }
 import ./rates { Percent, Rates }
-import ./supplies { Purchase, buy, is_just_enough, whole_days }
+import ./supplies { Purchase, are_days_for, buy, is_just_enough, whole_days }
 import ./survey { Survey }
 import ./units { SquareFeet, TooLarge, Usd, plus, to_cents }
-import ./wall { Wall }
-import ./work { coating_needed, paint_needed, primer_needed }
+import ./wall { Wall, area_to_paint }
+import ./work { coating_needed, paint_needed, primer_needed, time_needed }
 
 pub data Items {
   preparation: Usd,
@@ -66,6 +66,25 @@ fn per_sq_ft(total: Usd, area: SquareFeet) -> Usd? {
 }
 
 pub fn estimate(wall: Wall, rates: Rates) -> Budget {
+  // The budget describes the wall that was given, strip by strip and as a whole.
+  claim if succeeds {
+    result.wall == wall.name
+      and result.strips.size == wall.strips.size
+      and every at, strip in wall.strips { is_job_for(result.strips[at].job, strip, rates) }
+  }
+
+  claim if succeeds {
+    result.painted_sq_ft.units == wall.strips.sum(s => area_to_paint(s))
+  }
+
+  claim if succeeds {
+    are_days_for(
+      result.working_days,
+      wall.strips.sum(s => time_needed(s, rates)),
+      rates.hours_per_day,
+    )
+  }
+
   // Every strip is painted from something that reaches its top and can stand on its ground.
   claim if succeeds {
     result.strips.size == wall.strips.size

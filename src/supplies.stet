@@ -20,7 +20,16 @@ pub fn buy(need: Coverage, product: Product) -> Purchase {
   Purchase { cans, cost: times(product.can_price, cans) }
 }
 
+// The work fits in these days, and wouldn't in one fewer. It's in Minutes' units, which are
+// millionths of a minute.
+pub spec fn are_days_for(days: Int, work: Int, hours_per_day: WorkingDay) -> Bool {
+  day = hours_per_day.units * 60 * 1_000_000 / 100
+  (days - 1) * day < work <= days * day
+}
+
 pub fn whole_days(work: Minutes, hours_per_day: WorkingDay) -> Int {
+  claim if succeeds { are_days_for(result, work.units, hours_per_day) }
+
   day = times(Minutes(0.6), hours_per_day.units)  // Its units are hundredths of an hour.
   work.units.ceil_div(day.units)
 }

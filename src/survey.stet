@@ -1,14 +1,16 @@
 // Goes along a wall, adding up its work and refusing any strip that can't be painted.
 import ./access { Job, is_job_for }
 import ./rates { Rates }
-import ./wall { Problem, Strip, StripError, Wall }
-import ./work { Work, coating_needed, paint_needed, primer_needed }
+import ./wall { Problem, Strip, StripError, Wall, area_to_paint }
+import ./work { Work, coating_needed, paint_needed, primer_needed, time_needed }
 
 // There's one job for each strip, in order.
 pub data Survey { whole: Work, jobs: List<Job> }
 
 spec fn has_needs_of(whole: Work, strips: [Strip], rates: Rates) -> Bool {
-  whole.primer.units == strips.sum(strip => primer_needed(strip, rates))
+  whole.area.units == strips.sum(strip => area_to_paint(strip))
+    and whole.minutes.units == strips.sum(strip => time_needed(strip, rates))
+    and whole.primer.units == strips.sum(strip => primer_needed(strip, rates))
     and whole.paint.units == strips.sum(strip => paint_needed(strip, rates))
     and whole.coating.units == strips.sum(strip => coating_needed(strip, rates))
 }
@@ -17,12 +19,13 @@ pub fn of(wall: Wall, rates: Rates) -> Survey {
   claim if succeeds { has_needs_of(result.whole, wall.strips, rates) }
   claim if succeeds {
     result.jobs.size == wall.strips.size
-      and every at, strip in wall.strips { is_job_for(result.jobs[at], strip) }
+      and every at, strip in wall.strips { is_job_for(result.jobs[at], strip, rates) }
   }
 
   var whole = Work {}, jobs = List<Job>()
   for at, strip in wall.strips {
-    invariant jobs.size == at and every done in 0..at { is_job_for(jobs[done], wall.strips[done]) }
+    invariant jobs.size == at
+      and every done in 0..at { is_job_for(jobs[done], wall.strips[done], rates) }
 
     (part, job) = of_strip(strip, rates) catch Problem(problem) {
       fail StripError { strip: at + 1, problem }

@@ -34,6 +34,15 @@ pub spec fn coating_needed(strip: Strip, rates: Rates) -> Int {
   one_coat(strip, rates) * rates.coating_coats
 }
 
+// The time to prepare, paint and coat this strip, in Minutes' units.
+pub spec fn time_needed(strip: Strip, rates: Rates) -> Int {
+  surface = rates.surfaces.get(strip.surface) else return 0
+  detail = rates.details.get(strip.detail) else return 0
+  coating = rates.coating_minutes_per_sq_ft.units * rates.coating_coats
+  pace = surface.preparation_minutes_per_sq_ft.units + detail.minutes_per_sq_ft.units + coating
+  pace * area_to_paint(strip)
+}
+
 // Leaving one more window or door unpainted never calls for more paint.
 pub proof fn unpainted_adds_no_paint(before: Strip, after: Strip, bare: Opening, rates: Rates) {
   require not bare.painted and after.openings == before.openings + [bare]
@@ -44,6 +53,7 @@ pub proof fn unpainted_adds_no_paint(before: Strip, after: Strip, bare: Opening,
 
 pub fn for_strip(strip: Strip, rates: Rates) -> Work {
   claim if succeeds { result.area.units == area_to_paint(strip) }
+  claim if succeeds { result.minutes.units == time_needed(strip, rates) }
   claim if succeeds { result.primer.units == primer_needed(strip, rates) }
   claim if succeeds { result.paint.units == paint_needed(strip, rates) }
   claim if succeeds { result.coating.units == coating_needed(strip, rates) }
