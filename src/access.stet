@@ -1,6 +1,6 @@
 // How the crew gets to each strip, and what the equipment costs.
 import ./rates { Machine, MachineKind, Rates }
-import ./supplies { whole_days }
+import ./supplies { are_days_for, whole_days }
 import ./units { Length, Minutes, SquareFeet, Usd, plus, times }
 import ./wall { Ground, Problem, Strip, area_to_paint }
 import ./work { time_needed }
@@ -53,9 +53,22 @@ pub spec fn is_job_for(job: Job, strip: Strip, rates: Rates) -> Bool {
     and job.minutes.units == time_needed(strip, rates)
 }
 
+pub spec fn are_jobs_for(jobs: [Job], strips: [Strip], rates: Rates) -> Bool {
+  jobs.size == strips.size and every at, strip in strips { is_job_for(jobs[at], strip, rates) }
+}
+
+// A job takes time just when there's something to paint.
+pub spec fn takes_time(job: Job) -> Bool {
+  if job.painted_sq_ft == 0 { job.minutes == 0 } else { job.painted_sq_ft > 0 and job.minutes > 0 }
+}
+
 // Gives each job to the first machine in the fleet that can do it.
 pub fn assign(jobs: [Job], fleet: [Text], rates: Rates) -> List<Assignment> {
   claim result.size == jobs.size and every at, job in jobs { result[at].job == job }
+  claim every strip in result {
+    if strip.access is :machine(_) { strip.job.painted_sq_ft != 0 }
+  }
+
   claim every at, job in jobs {
     every strip: Strip {
       if is_job_for(job, strip, rates) { is_safe(result[at].access, strip, rates) }
@@ -87,17 +100,47 @@ pub spec fn is_billed_once(rentals: Map<Text, Rental>, strips: [Assignment], rat
   (every name: Text { rentals.has(name) == is_used(name, strips) })
     and every name, rental in rentals {
       rates.equipment.get(name) is some(machine)
+        and rental.kind == machine.kind
         and rental.delivery == machine.delivery
         and rental.rent.units == rental.days * machine.daily_rate.units
     }
 }
 
+spec fn time_on(name: Text, strips: [Assignment]) -> Int {
+  strips.sum(strip => if strip.access == :machine(name) { strip.job.minutes.units } else { 0 })
+}
+
+// Each machine is rented for long enough to do the work on its strips, and not a day longer.
+pub spec fn is_rented_for_its_work(
+  rentals: Map<Text, Rental>,
+  strips: [Assignment],
+  rates: Rates,
+) -> Bool {
+  every name, rental in rentals {
+    are_days_for(rental.days, time_on(name, strips), rates.hours_per_day)
+  }
+}
+
 pub fn rentals_for(strips: [Assignment], rates: Rates) -> Map<Text, Rental> {
+  proved require every strip in strips {
+    if strip.access is :machine(_) { strip.job.minutes > 0 }
+  }
+
   claim if succeeds { is_billed_once(result, strips, rates) }
+  claim if succeeds {
+    every _, rental in result { rental.days >= 1 }
+  }
+
+  claim if succeeds { is_rented_for_its_work(result, strips, rates) }
 
   var work_by_machine = Map<Text, Minutes>()
   for at, strip in strips {
     invariant every name: Text { work_by_machine.has(name) == is_used(name, strips[..at]) }
+    invariant every name: Text {
+      (work_by_machine.get(name)?.units else 0) == time_on(name, strips[..at])
+    }
+
+    invariant every _, minutes in work_by_machine { minutes > 0 }
 
     if strip.access is :machine(name) {
       edit minutes = work_by_machine.get_or_insert(name, 0)

@@ -1,8 +1,11 @@
 // The library's entry: `estimate` prices a wall at the given rates.
 import json { Json }
-import ./access { Assignment, Rental, assign, is_billed_once, is_job_for, is_safe, rentals_for }
+import ./access {
+  Assignment, Rental, assign, is_billed_once, is_job_for, is_rented_for_its_work, is_safe,
+  rentals_for,
+}
 import ./fleet
-import ./permit { Permit }
+import ./permit { Permit, is_permit_for }
 import ./rates { Percent, Rates }
 import ./supplies { Purchase, are_days_for, buy, is_just_enough, whole_days }
 import ./survey { Survey }
@@ -92,6 +95,22 @@ pub fn estimate(wall: Wall, rates: Rates) -> Budget {
   }
 
   claim if succeeds { is_billed_once(result.items.rentals, result.strips, rates) }
+  claim if succeeds {
+    is_rented_for_its_work(result.items.rentals, result.strips, rates)
+  }
+
+  claim if succeeds {
+    is_permit_for(result.items.permit, result.strips.map(s => s.job), rates)
+  }
+
+  // No machine is used without a day's rent, and nobody works above a sidewalk without a permit.
+  claim if succeeds {
+    every _, rental in result.items.rentals { rental.days >= 1 }
+  }
+
+  claim if succeeds and wall.strips.any(s => s.ground == :sidewalk and area_to_paint(s) > 0) {
+    result.items.permit is some(issued) and issued.days >= 1
+  }
 
   // The cans are just enough for the wall, leaving out its unpainted windows and doors.
   claim if succeeds {

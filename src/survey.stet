@@ -1,5 +1,5 @@
 // Goes along a wall, adding up its work and refusing any strip that can't be painted.
-import ./access { Job, is_job_for }
+import ./access { Job, are_jobs_for, is_job_for, takes_time }
 import ./rates { Rates }
 import ./wall { Problem, Strip, StripError, Wall, area_to_paint }
 import ./work { Work, coating_needed, paint_needed, primer_needed, time_needed }
@@ -17,9 +17,9 @@ spec fn has_needs_of(whole: Work, strips: [Strip], rates: Rates) -> Bool {
 
 pub fn of(wall: Wall, rates: Rates) -> Survey {
   claim if succeeds { has_needs_of(result.whole, wall.strips, rates) }
+  claim if succeeds { are_jobs_for(result.jobs, wall.strips, rates) }
   claim if succeeds {
-    result.jobs.size == wall.strips.size
-      and every at, strip in wall.strips { is_job_for(result.jobs[at], strip, rates) }
+    every job in result.jobs { takes_time(job) }
   }
 
   var whole = Work {}, jobs = List<Job>()

@@ -54,6 +54,10 @@ pub proof fn unpainted_adds_no_paint(before: Strip, after: Strip, bare: Opening,
 pub fn for_strip(strip: Strip, rates: Rates) -> Work {
   claim if succeeds { result.area.units == area_to_paint(strip) }
   claim if succeeds { result.minutes.units == time_needed(strip, rates) }
+  claim if succeeds {
+    result.area >= 0 and (result.area == 0 or result.minutes > 0)
+  }
+
   claim if succeeds { result.primer.units == primer_needed(strip, rates) }
   claim if succeeds { result.paint.units == paint_needed(strip, rates) }
   claim if succeeds { result.coating.units == coating_needed(strip, rates) }
