@@ -9,9 +9,9 @@ import ./permit { Permit, is_permit_for }
 import ./rates { Percent, Rates }
 import ./supplies { Purchase, are_days_for, buy, is_just_enough, whole_days }
 import ./survey { Survey }
-import ./units { SquareFeet, TooLarge, Usd, plus, to_cents }
+import ./units { SquareFeet, TooLarge, Usd, is_nearest_cent, plus, to_cents }
 import ./wall { Wall, area_to_paint }
-import ./work { coating_needed, paint_needed, primer_needed, time_needed }
+import ./work { coating_needed, fee_due, paint_needed, preparation_due, primer_needed, time_needed }
 
 pub data Items {
   preparation: Usd,
@@ -47,8 +47,19 @@ spec fn cents_in(items: Items) -> Int {
     + items.artist_fee.units
 }
 
+spec fn has_no_credit(items: Items) -> Bool {
+  items.preparation >= 0
+    and items.primer.cost >= 0
+    and items.paint.cost >= 0
+    and items.coating.cost >= 0
+    and (every _, rental in items.rentals { rental.rent >= 0 and rental.delivery >= 0 })
+    and (items.permit?.cost else 0) >= 0
+    and items.artist_fee >= 0
+}
+
 fn Items.subtotal(self) -> Usd {
   claim if succeeds { result.units == cents_in(self) }
+  claim if succeeds and has_no_credit(self) { result >= 0 }
 
   supplies = plus(plus(@primer.cost, @paint.cost), @coating.cost)
   var sum = plus(plus(@preparation, supplies), @artist_fee)
@@ -57,11 +68,24 @@ fn Items.subtotal(self) -> Usd {
   sum
 }
 
+spec fn is_share_of(share: Usd, whole: Usd, percent: Percent) -> Bool {
+  is_nearest_cent(share, whole.units * percent.units, 10_000)
+}
+
 fn contingency_on(subtotal: Usd, percent: Percent) -> Usd {
+  claim if succeeds and subtotal >= 0 { is_share_of(result, subtotal, percent) and result >= 0 }
+
   subtotal.mul_div_decimal(percent, 100, :half_up) else fail TooLarge {}
 }
 
+spec fn is_per_sq_ft(price: Usd?, total: Usd, area: SquareFeet) -> Bool {
+  each_one = price else return area == 0
+  area > 0 and is_nearest_cent(each_one, total.units * 10_000, area.units)
+}
+
 fn per_sq_ft(total: Usd, area: SquareFeet) -> Usd? {
+  claim if succeeds and total >= 0 and area >= 0 { is_per_sq_ft(result, total, area) }
+
   if area == 0 { return none }
 
   each_one = total.mul_div_decimal(SquareFeet(1), area, :half_up) else fail TooLarge {}
@@ -129,6 +153,28 @@ pub fn estimate(wall: Wall, rates: Rates) -> Budget {
     )
   }
 
+  // Money is rounded once for each item.
+  spec preparation = wall.strips.sum(s => preparation_due(s, rates))
+  spec fee = wall.strips.sum(s => fee_due(s, rates))
+
+  claim if succeeds {
+    is_nearest_cent(result.items.preparation, preparation, 10_000)
+  }
+
+  claim if succeeds { is_nearest_cent(result.items.artist_fee, fee, 10_000) }
+  claim if succeeds {
+    is_share_of(result.contingency, result.subtotal, rates.contingency_percent)
+  }
+
+  claim if succeeds {
+    is_per_sq_ft(result.per_sq_ft, result.total, result.painted_sq_ft)
+  }
+
+  // No item is a credit.
+  claim if succeeds {
+    has_no_credit(result.items) and 0 <= result.subtotal <= result.total
+  }
+
   // The budget adds up.
   claim if succeeds { result.subtotal.units == cents_in(result.items) }
   claim if succeeds {
@@ -152,6 +198,7 @@ pub fn estimate(wall: Wall, rates: Rates) -> Budget {
   subtotal = items.subtotal()
   contingency = contingency_on(subtotal, rates.contingency_percent)
   total = plus(subtotal, contingency)
+  prove total >= 0 and whole.area >= 0
   Budget {
     wall: wall.name,
     painted_sq_ft: whole.area,

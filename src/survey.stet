@@ -2,7 +2,10 @@
 import ./access { Job, are_jobs_for, is_job_for, takes_time }
 import ./rates { Rates }
 import ./wall { Problem, Strip, StripError, Wall, area_to_paint }
-import ./work { Work, coating_needed, paint_needed, primer_needed, time_needed }
+import ./work {
+  Work, coating_needed, fee_due, is_not_negative, paint_needed, preparation_due, primer_needed,
+  time_needed,
+}
 
 // There's one job for each strip, in order.
 pub data Survey { whole: Work, jobs: List<Job> }
@@ -13,10 +16,15 @@ spec fn has_needs_of(whole: Work, strips: [Strip], rates: Rates) -> Bool {
     and whole.primer.units == strips.sum(strip => primer_needed(strip, rates))
     and whole.paint.units == strips.sum(strip => paint_needed(strip, rates))
     and whole.coating.units == strips.sum(strip => coating_needed(strip, rates))
+    and whole.preparation.units == strips.sum(strip => preparation_due(strip, rates))
+    and whole.artist_fee.units == strips.sum(strip => fee_due(strip, rates))
 }
 
 pub fn of(wall: Wall, rates: Rates) -> Survey {
-  claim if succeeds { has_needs_of(result.whole, wall.strips, rates) }
+  claim if succeeds {
+    has_needs_of(result.whole, wall.strips, rates) and is_not_negative(result.whole)
+  }
+
   claim if succeeds { are_jobs_for(result.jobs, wall.strips, rates) }
   claim if succeeds {
     every job in result.jobs { takes_time(job) }

@@ -50,7 +50,14 @@ pub fn over_area<Rate: Decimal, Amount: Decimal>(rate: Rate, area: SquareFeet) -
   Amount.units(rate.units.checked_mul(area.units) else fail TooLarge {})
 }
 
+// This is `cents / parts` to the nearest cent, with a half going up.
+pub spec fn is_nearest_cent(rounded: Usd, cents: Int, parts: Int) -> Bool {
+  (2 * rounded.units - 1) * parts <= 2 * cents < (2 * rounded.units + 1) * parts
+}
+
 pub fn to_cents(amount: UnroundedUsd) -> Usd {
+  claim if amount >= 0 { is_nearest_cent(result, amount.units, 10_000) }
+
   Usd.from_decimal(amount, :half_up) else panic("dropping places can't overflow")
 }
 

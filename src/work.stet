@@ -14,6 +14,16 @@ pub data Work {
   artist_fee: UnroundedUsd = 0,
 }
 
+pub spec fn is_not_negative(work: Work) -> Bool {
+  work.area >= 0
+    and work.minutes >= 0
+    and work.primer >= 0
+    and work.paint >= 0
+    and work.coating >= 0
+    and work.preparation >= 0
+    and work.artist_fee >= 0
+}
+
 // What one coat on this strip uses, in Coverage's units.
 pub spec fn one_coat(strip: Strip, rates: Rates) -> Int {
   surface = rates.surfaces.get(strip.surface) else return 0
@@ -43,6 +53,17 @@ pub spec fn time_needed(strip: Strip, rates: Rates) -> Int {
   pace * area_to_paint(strip)
 }
 
+// These two are in UnroundedUsd's units.
+pub spec fn preparation_due(strip: Strip, rates: Rates) -> Int {
+  surface = rates.surfaces.get(strip.surface) else return 0
+  surface.preparation_per_sq_ft.units * area_to_paint(strip)
+}
+
+pub spec fn fee_due(strip: Strip, rates: Rates) -> Int {
+  detail = rates.details.get(strip.detail) else return 0
+  detail.artist_fee_per_sq_ft.units * area_to_paint(strip)
+}
+
 // Leaving one more window or door unpainted never calls for more paint.
 pub proof fn unpainted_adds_no_paint(before: Strip, after: Strip, bare: Opening, rates: Rates) {
   require not bare.painted and after.openings == before.openings + [bare]
@@ -54,13 +75,13 @@ pub proof fn unpainted_adds_no_paint(before: Strip, after: Strip, bare: Opening,
 pub fn for_strip(strip: Strip, rates: Rates) -> Work {
   claim if succeeds { result.area.units == area_to_paint(strip) }
   claim if succeeds { result.minutes.units == time_needed(strip, rates) }
-  claim if succeeds {
-    result.area >= 0 and (result.area == 0 or result.minutes > 0)
-  }
-
+  claim if succeeds and result.area > 0 { result.minutes > 0 }
   claim if succeeds { result.primer.units == primer_needed(strip, rates) }
   claim if succeeds { result.paint.units == paint_needed(strip, rates) }
   claim if succeeds { result.coating.units == coating_needed(strip, rates) }
+  claim if succeeds { result.preparation.units == preparation_due(strip, rates) }
+  claim if succeeds { result.artist_fee.units == fee_due(strip, rates) }
+  claim if succeeds { is_not_negative(result) }
 
   surface = rates.surfaces.get(strip.surface) else fail Problem.unknown_surface(strip.surface)
   detail = rates.details.get(strip.detail) else fail Problem.unknown_detail(strip.detail)
