@@ -45,6 +45,12 @@ pub spec fn is_safe(access: Access, strip: Strip, rates: Rates) -> Bool {
   }
 }
 
+pub spec fn is_within_reach(strip: Strip, rates: Rates) -> Bool {
+  is_safe(:nothing_to_paint, strip, rates)
+    or is_safe(:on_foot, strip, rates)
+    or any name, _ in rates.equipment { is_safe(:machine(name), strip, rates) }
+}
+
 pub spec fn is_job_for(job: Job, strip: Strip, rates: Rates) -> Bool {
   job.width == strip.width
     and job.height == strip.height

@@ -8,9 +8,9 @@ import ./fleet
 import ./permit { Permit, is_permit_for }
 import ./rates { Percent, Rates }
 import ./supplies { Purchase, are_days_for, buy, is_just_enough, whole_days }
-import ./survey { Survey }
+import ./survey { Survey, can_be_painted, is_fair }
 import ./units { SquareFeet, TooLarge, Usd, is_nearest_cent, plus, to_cents }
-import ./wall { Wall, area_to_paint }
+import ./wall { StripError, Wall, area_to_paint }
 import ./work { coating_needed, fee_due, paint_needed, preparation_due, primer_needed, time_needed }
 
 pub data Items {
@@ -93,6 +93,15 @@ fn per_sq_ft(total: Usd, area: SquareFeet) -> Usd? {
 }
 
 pub fn estimate(wall: Wall, rates: Rates) -> Budget {
+  // A wall gets a budget just when all of its strips can be painted, unless a number overflows.
+  claim if wall.strips.all(s => can_be_painted(s, rates)) {
+    succeeds or fails TooLarge
+  } else {
+    fails
+  }
+
+  claim if fails StripError(refusal) { is_fair(refusal, wall.strips, rates) }
+
   // The budget describes the wall that was given, strip by strip and as a whole.
   claim if succeeds {
     result.wall == wall.name

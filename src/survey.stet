@@ -1,7 +1,7 @@
 // Goes along a wall, adding up its work and refusing any strip that can't be painted.
-import ./access { Job, are_jobs_for, is_job_for, takes_time }
+import ./access { Job, are_jobs_for, is_job_for, is_within_reach, takes_time }
 import ./rates { Rates }
-import ./wall { Problem, Strip, StripError, Wall, area_to_paint }
+import ./wall { Problem, Strip, StripError, Wall, area_to_paint, openings_fit }
 import ./work {
   Work, coating_needed, fee_due, is_not_negative, paint_needed, preparation_due, primer_needed,
   time_needed,
@@ -20,7 +20,39 @@ spec fn has_needs_of(whole: Work, strips: [Strip], rates: Rates) -> Bool {
     and whole.artist_fee.units == strips.sum(strip => fee_due(strip, rates))
 }
 
+pub spec fn can_be_painted(strip: Strip, rates: Rates) -> Bool {
+  rates.surfaces.has(strip.surface)
+    and rates.details.has(strip.detail)
+    and openings_fit(strip)
+    and is_within_reach(strip, rates)
+}
+
+spec fn has_problem(strip: Strip, problem: Problem, rates: Rates) -> Bool {
+  claim if result { not can_be_painted(strip, rates) }
+
+  match problem {
+    :unknown_surface(name) => name == strip.surface and not rates.surfaces.has(name)
+    :unknown_detail(name) => name == strip.detail and not rates.details.has(name)
+    :openings_dont_fit => not openings_fit(strip)
+    :out_of_reach(height, ground) =>
+      height == strip.height and ground == strip.ground and not is_within_reach(strip, rates)
+  }
+}
+
+// The refusal names the first strip that can't be painted, and what it says of that strip is true.
+pub spec fn is_fair(refusal: StripError, strips: [Strip], rates: Rates) -> Bool {
+  at = refusal.strip - 1
+  0 <= at < strips.size
+    and has_problem(strips[at], refusal.problem, rates)
+    and every earlier in 0..at { can_be_painted(strips[earlier], rates) }
+}
+
 pub fn of(wall: Wall, rates: Rates) -> Survey {
+  claim if succeeds {
+    every strip in wall.strips { can_be_painted(strip, rates) }
+  }
+
+  claim if fails StripError(refusal) { is_fair(refusal, wall.strips, rates) }
   claim if succeeds {
     has_needs_of(result.whole, wall.strips, rates) and is_not_negative(result.whole)
   }
@@ -47,6 +79,9 @@ pub fn of(wall: Wall, rates: Rates) -> Survey {
 }
 
 fn of_strip(strip: Strip, rates: Rates) -> (Work, Job) {
+  claim if succeeds { can_be_painted(strip, rates) }
+  claim if fails Problem(problem) { has_problem(strip, problem, rates) }
+
   part = work.for_strip(strip, rates)
   job = Job {
     width: strip.width,

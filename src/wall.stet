@@ -60,11 +60,22 @@ pub spec fn area_to_paint(strip: Strip) -> Int {
 }
 
 spec fn area_left_bare(opening: Opening) -> Int {
-  if opening.painted { 0 } else { opening.width.units * opening.height.units * opening.count }
+  if opening.painted { 0 } else { area_taken(opening) }
+}
+
+spec fn area_taken(opening: Opening) -> Int {
+  opening.width.units * opening.height.units * opening.count
+}
+
+pub spec fn openings_fit(strip: Strip) -> Bool {
+  strip.openings.all(opening => opening.width <= strip.width and opening.height <= strip.height)
+    and strip.openings.sum(opening => area_taken(opening)) <= strip.width.units * strip.height.units
 }
 
 pub fn Strip.painted_area(self) -> SquareFeet {
   claim if succeeds { result.units == area_to_paint(self) and result >= 0 }
+  claim if succeeds { openings_fit(self) }
+  claim if fails Problem(problem) { problem is :openings_dont_fit and not openings_fit(self) }
 
   whole = area_of(@width, @height)
   var covered: SquareFeet = 0, bare: SquareFeet = 0
