@@ -68,8 +68,23 @@ pub spec fn takes_time(job: Job) -> Bool {
   if job.painted_sq_ft == 0 { job.minutes == 0 } else { job.painted_sq_ft > 0 and job.minutes > 0 }
 }
 
+// These machines are all in the rates, and every job that needs a machine has one that can do it.
+pub spec fn is_fleet_for(names: [Text], jobs: [Job], rates: Rates) -> Bool {
+  (every name in names { rates.equipment.has(name) }) and every job in jobs {
+    if job.needs_machine(rates) { can_any_do(names, job, rates) }
+  }
+}
+
+pub spec fn can_any_do(names: [Text], job: Job, rates: Rates) -> Bool {
+  any name in names {
+    rates.equipment.get(name) is some(machine) and can_do(machine, job)
+  }
+}
+
 // Gives each job to the first machine in the fleet that can do it.
 pub fn assign(jobs: [Job], fleet: [Text], rates: Rates) -> List<Assignment> {
+  proved require is_fleet_for(fleet, jobs, rates) and every job in jobs { takes_time(job) }
+  claim never panics
   claim result.size == jobs.size and every at, job in jobs { result[at].job == job }
   claim every strip in result {
     if strip.access is :machine(_) { strip.job.painted_sq_ft != 0 }
@@ -85,6 +100,8 @@ pub fn assign(jobs: [Job], fleet: [Text], rates: Rates) -> List<Assignment> {
 }
 
 fn access_to(job: Job, fleet: [Text], rates: Rates) -> Access {
+  proved require takes_time(job) and every name in fleet { rates.equipment.has(name) }
+  proved require if job.needs_machine(rates) { can_any_do(fleet, job, rates) }
   claim every strip: Strip {
     if is_job_for(job, strip, rates) { is_safe(result, strip, rates) }
   }

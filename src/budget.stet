@@ -93,6 +93,8 @@ fn per_sq_ft(total: Usd, area: SquareFeet) -> Usd? {
 }
 
 pub fn estimate(wall: Wall, rates: Rates) -> Budget {
+  claim never panics
+
   // A wall gets a budget just when all of its strips can be painted, unless a number overflows.
   claim if wall.strips.all(s => can_be_painted(s, rates)) {
     succeeds or fails TooLarge

@@ -8,40 +8,115 @@
 // all the remaining jobs that it can do, and its cost is settled at once. On each kind of ground,
 // the jobs that are taken are always the lowest ones. Two fleets that have taken the same jobs face
 // the same choices from then on, so only the cheaper is kept.
-import ./access { Job, can_do, rental_of }
+import ./access { Job, can_any_do, can_do, is_fleet_for, rental_of }
 import ./rates { Machine, Rates }
 import ./units { Minutes, Usd, plus }
 import ./wall { Ground }
 
 // The jobs on one kind of ground, lowest first. The first n of them take `minutes_for[n]`.
 type Queue { jobs: List<Job>, minutes_for: List<Minutes> }
+  claim @minutes_for.size == @jobs.size + 1 and every minutes in @minutes_for { minutes >= 0 }
+  claim every later, job in @jobs {
+    every at in 0..later {
+      @jobs[at].height <= job.height and @jobs[at].ground == job.ground
+    }
+  }
 
 // How many jobs have been taken from each queue.
 type Progress = List<Int>
 
 type Fleet { machines: List<Text>, cost: Usd }
 
-// Returns the names of the machines to hire, with the lowest daily rate first. For every job that
-// needs a machine, the rates must have one that can do it.
+// These machines can do all the jobs that have been taken.
+spec fn can_take(names: [Text], taken: [Int], queues: [Queue], rates: Rates) -> Bool {
+  (every name in names { rates.equipment.has(name) })
+    and taken.size == queues.size
+    and every at, queue in queues {
+      0 <= taken[at] <= queue.jobs.size
+        and every job in queue.jobs[..taken[at]] { can_any_do(names, job, rates) }
+    }
+}
+
+// No job that's left can be done by one of these machines.
+spec fn exhausts(taken: [Int], names: [Text], queues: [Queue], rates: Rates) -> Bool {
+  taken.size == queues.size and every at, queue in queues {
+    every place, job in queue.jobs { place < taken[at] or not can_any_do(names, job, rates) }
+  }
+}
+
+spec fn are_sound(fleets: Map<Progress, Fleet>, queues: [Queue], rates: Rates) -> Bool {
+  every taken, fleet in fleets { can_take(fleet.machines, taken, queues, rates) }
+}
+
+// Returns the names of the machines to hire, with the lowest daily rate first.
 pub fn cheapest(jobs: [Job], rates: Rates) -> List<Text> {
-  queues = Ground.all.map(
-    ground => queue_of(jobs.filter(job => job.ground == ground and job.needs_machine(rates)))
-  )
+  proved require every job in jobs { job.minutes >= 0 }
+  proved require is_fleet_for(rates.equipment.keys(), jobs, rates)
+  claim never panics
+  claim if succeeds { is_fleet_for(result, jobs, rates) }
+
+  queues = queues_of(jobs, rates)
   var fleets = Map<Progress, Fleet>()
   fleets[List.filled(queues.size, 0)] = Fleet { machines: [], cost: 0 }
-  for name in by_daily_rate(rates) { add_fleets_with(name, edit fleets, queues, rates) }
+  names = by_daily_rate(rates)
+  for at, name in names {
+    invariant are_sound(fleets, queues, rates)
+    invariant any taken, _ in fleets { exhausts(taken, names[..at], queues, rates) }
+
+    add_fleets_with(name, edit fleets, queues, rates)
+  }
 
   finished: Progress = queues.map(queue => queue.jobs.size)
+  prove every queue in queues {
+    every job in queue.jobs { can_any_do(names, job, rates) }
+  }
+
+  prove every taken, _ in fleets {
+    if exhausts(taken, names, queues, rates) { taken == finished }
+  } by {
+    prove every at, queue in queues { taken[at] == queue.jobs.size } by {
+      if queue.jobs.size > 0 {
+        prove can_any_do(names, queue.jobs[queue.jobs.size - 1], rates)
+      }
+    }
+  }
+
   best = fleets.get(finished) else panic("every job has a machine that can do it")
   best.machines
 }
 
 // Ties go by name, so that the order of the equipment in the rates doesn't matter.
 fn by_daily_rate(rates: Rates) -> List<Text> {
+  claim every name: Text { result.has(name) == rates.equipment.has(name) }
+
   rates.equipment.keys().sorted_by(name => (rates.equipment[name].daily_rate, name[..]))
 }
 
+fn queues_of(jobs: [Job], rates: Rates) -> List<Queue> {
+  proved require every job in jobs { job.minutes >= 0 }
+  claim if succeeds {
+    every job in jobs {
+      if job.needs_machine(rates) {
+        any queue in result { queue.jobs.has(job) }
+      }
+    }
+  }
+
+  claim if succeeds {
+    every queue in result {
+      every job in queue.jobs { jobs.has(job) and job.needs_machine(rates) }
+    }
+  }
+
+  Ground.all.map(
+    ground => queue_of(jobs.filter(job => job.ground == ground and job.needs_machine(rates)))
+  )
+}
+
 fn queue_of(take jobs: List<Job>) -> Queue {
+  proved require every job in jobs { job.minutes >= 0 and job.ground == jobs[0].ground }
+  claim if succeeds { is_permutation(result.jobs, jobs) }
+
   jobs.sort_by(job => job.height)
   var minutes_for: List<Minutes> = [0]
   for at, job in jobs { minutes_for.push(plus(minutes_for[at], job.minutes)) }
@@ -49,15 +124,43 @@ fn queue_of(take jobs: List<Job>) -> Queue {
 }
 
 fn Queue.count_within(self, machine: Machine) -> Int {
+  claim 0 <= result <= @jobs.size
+    and every at, job in @jobs { can_do(machine, job) == (at < result) }
+
   @jobs.partition_point(job => can_do(machine, job))
+}
+
+// The machine has taken all that it can of the jobs that were left.
+spec fn is_step(before: [Int], after: [Int], machine: Machine, queues: [Queue]) -> Bool {
+  before.size == queues.size
+    and after.size == queues.size
+    and every at, queue in queues { after[at] == max(before[at], queue.count_within(machine)) }
 }
 
 // Tries adding one machine to each fleet that has been found so far.
 fn add_fleets_with(name: Str, edit fleets: Map<Progress, Fleet>, queues: [Queue], rates: Rates) {
+  proved require rates.equipment.has(name) and are_sound(fleets, queues, rates)
+  claim never panics
+  claim if succeeds { are_sound(fleets, queues, rates) }
+  claim if succeeds {
+    every before, _ in old fleets {
+      any after, _ in fleets { is_step(before, after, rates.equipment[name], queues) }
+    }
+  }
+
   machine = rates.equipment[name]
   limits = queues.map(queue => queue.count_within(machine))
-  for before in fleets.keys() {
+  found = fleets.keys()
+  for done, before in found {
+    invariant are_sound(fleets, queues, rates)
+    invariant every taken in found { fleets.has(taken) }
+    invariant every taken in found[..done] {
+      any after, _ in fleets { is_step(taken, after, machine, queues) }
+    }
+
     after: Progress = List.filled_by(queues.size, at => max(before[at], limits[at]))
+    prove is_step(before, after, machine, queues)
+    prove can_take(fleets[before].machines + [name], after, queues, rates)
     if after == before { continue }
 
     var minutes: Minutes = 0

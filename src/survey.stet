@@ -1,5 +1,5 @@
 // Goes along a wall, adding up its work and refusing any strip that can't be painted.
-import ./access { Job, are_jobs_for, is_job_for, is_within_reach, takes_time }
+import ./access { Job, are_jobs_for, is_fleet_for, is_job_for, is_within_reach, takes_time }
 import ./rates { Rates }
 import ./wall { Problem, Strip, StripError, Wall, area_to_paint, openings_fit }
 import ./work {
@@ -57,6 +57,7 @@ pub fn of(wall: Wall, rates: Rates) -> Survey {
     has_needs_of(result.whole, wall.strips, rates) and is_not_negative(result.whole)
   }
 
+  claim if succeeds { is_fleet_for(rates.equipment.keys(), result.jobs, rates) }
   claim if succeeds { are_jobs_for(result.jobs, wall.strips, rates) }
   claim if succeeds {
     every job in result.jobs { takes_time(job) }
