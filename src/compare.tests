@@ -65,3 +65,24 @@ test "the order of the equipment in the rates changes nothing" (
   shuffled = Rates { ..prices, equipment: Map.of(names, name => (name, prices.equipment[name])) }
   expect estimate(wall_from(strips), shuffled) == estimate(wall_from(strips), prices)
 }
+
+test "leaving one more opening unpainted never raises the total" (
+  strips: StripSketches,
+  which_strip: u8,
+  which_bay: u8,
+  is_full_height: Bool,
+  terms: RatesSketch,
+) {
+  var barer = strips
+  edit bays = barer[Int(which_strip) % strips.size].bays
+  edit bay = bays[Int(which_bay) % bays.size]
+  bay.filling = match bay.filling {
+    :solid if is_full_height => :full_height(:door, false)
+    :solid => :stacked(:window, 1, false)
+    :stacked(kind, count, _) => :stacked(kind, count, false)
+    :full_height(kind, _) => :full_height(kind, false)
+  }
+
+  prices = rates_from(terms, has_crane: true)
+  expect estimate(wall_from(barer), prices).total <= estimate(wall_from(strips), prices).total
+}

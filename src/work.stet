@@ -2,7 +2,7 @@
 // doesn't depend on how the wall was cut into strips.
 import ./rates { Rates }
 import ./units { Coverage, Minutes, SquareFeet, UnroundedUsd, over_area, plus, times }
-import ./wall { Opening, Problem, Strip, area_to_paint }
+import ./wall { Problem, Strip, area_to_paint }
 
 pub data Work {
   area: SquareFeet = 0,
@@ -62,14 +62,6 @@ pub spec fn preparation_due(strip: Strip, rates: Rates) -> Int {
 pub spec fn fee_due(strip: Strip, rates: Rates) -> Int {
   detail = rates.details.get(strip.detail) else return 0
   detail.artist_fee_per_sq_ft.units * area_to_paint(strip)
-}
-
-// Leaving one more window or door unpainted never calls for more paint.
-pub proof fn unpainted_adds_no_paint(before: Strip, after: Strip, bare: Opening, rates: Rates) {
-  require not bare.painted and after.openings == before.openings + [bare]
-  require after == Strip { ..before, openings: after.openings }
-
-  claim paint_needed(after, rates) <= paint_needed(before, rates)
 }
 
 pub fn for_strip(strip: Strip, rates: Rates) -> Work {
