@@ -6,7 +6,7 @@ import ./units { Minutes, Usd, plus, times }
 
 pub data Permit { days: Int, cost: Usd }
 
-spec fn time_on_sidewalk(jobs: [Job]) -> Int {
+pub spec fn time_on_sidewalk(jobs: [Job]) -> Int {
   jobs.sum(job => if job.ground == :sidewalk { job.minutes.units } else { 0 })
 }
 

@@ -1,9 +1,11 @@
 // Rules that compare the budgets of two walls.
-import ./budget { estimate }
-import ./rates { Rates }
-import ./supplies { Purchase }
+import ./access { Job, are_jobs_for }
+import ./budget { Budget, estimate }
+import ./permit { Permit, is_permit_for, time_on_sidewalk }
+import ./rates { Product, Rates, WorkingDay }
+import ./supplies { Purchase, are_days_for, is_just_enough }
 import ./wall { Opening, Strip, Wall, area_to_paint }
-import ./work { coating_needed, paint_needed, primer_needed }
+import ./work { coating_needed, fee_due, paint_needed, preparation_due, primer_needed, time_needed }
 
 // The strips are the same, except that in `after` one opening is unpainted, where `before` has
 // solid wall or paints that opening.
@@ -40,4 +42,101 @@ proof fn unpainted_adds_no_paint(before: Strip, after: Strip, rates: Rates) {
   claim coating_needed(after, rates) <= coating_needed(before, rates)
 
   prove area_to_paint(after) < area_to_paint(before)
+}
+
+// The pieces have the strip's surface, detail and ground, and between them its area to paint.
+spec fn are_pieces_of(pieces: [Strip], strip: Strip) -> Bool {
+  pieces.all(
+    piece => piece.surface == strip.surface
+      and piece.detail == strip.detail
+      and piece.ground == strip.ground
+  ) and pieces.sum(piece => area_to_paint(piece)) == area_to_paint(strip)
+}
+
+spec fn are_same_but_for_equipment(a: Budget, b: Budget) -> Bool {
+  a.painted_sq_ft == b.painted_sq_ft
+    and a.working_days == b.working_days
+    and a.items.preparation == b.items.preparation
+    and a.items.primer == b.items.primer
+    and a.items.paint == b.items.paint
+    and a.items.coating == b.items.coating
+    and a.items.permit == b.items.permit
+    and a.items.artist_fee == b.items.artist_fee
+}
+
+// Cutting each strip into any pieces, and listing those in any order, changes no item other than
+// equipment. That it doesn't change the equipment either is tested, in compare.tests.
+pub proof fn cutting_changes_no_item(whole: Wall, cut: Wall, pieces: [List<Strip>], rates: Rates) {
+  require pieces.size == whole.strips.size
+  require every at, strip in whole.strips { are_pieces_of(pieces[at], strip) }
+  require is_permutation(cut.strips, pieces.flat_map(some_pieces => some_pieces))
+
+  claim if estimate(whole, rates) returns first and estimate(cut, rates) returns second {
+    are_same_but_for_equipment(first, second)
+  }
+
+  cutting_keeps(whole.strips, cut.strips, pieces, s => area_to_paint(s))
+  cutting_keeps(whole.strips, cut.strips, pieces, s => time_needed(s, rates))
+  cutting_keeps(whole.strips, cut.strips, pieces, s => sidewalk_time(s, rates))
+  cutting_keeps(whole.strips, cut.strips, pieces, s => preparation_due(s, rates))
+  cutting_keeps(whole.strips, cut.strips, pieces, s => primer_needed(s, rates))
+  cutting_keeps(whole.strips, cut.strips, pieces, s => paint_needed(s, rates))
+  cutting_keeps(whole.strips, cut.strips, pieces, s => coating_needed(s, rates))
+  cutting_keeps(whole.strips, cut.strips, pieces, s => fee_due(s, rates))
+  if estimate(whole, rates) returns first and estimate(cut, rates) returns second {
+    spec first_jobs = first.strips.map(s => s.job)
+    spec second_jobs = second.strips.map(s => s.job)
+    jobs_keep_sidewalk_time(first_jobs, whole.strips, rates)
+    jobs_keep_sidewalk_time(second_jobs, cut.strips, rates)
+    prove time_on_sidewalk(first_jobs) == time_on_sidewalk(second_jobs)
+    prove first.painted_sq_ft == second.painted_sq_ft
+    prove first.working_days == second.working_days
+    prove first.items.preparation == second.items.preparation
+    prove first.items.artist_fee == second.items.artist_fee
+    prove first.items.primer == second.items.primer
+    prove first.items.paint == second.items.paint
+    prove first.items.coating == second.items.coating
+    prove first.items.permit == second.items.permit
+  }
+}
+
+// The smallest strip of the same kind. It has one unit of area.
+spec fn speck_of(strip: Strip) -> Strip {
+  Strip { ..strip, width: 0.01, height: 0.01, openings: [] }
+}
+
+// A cut doesn't change the sum of anything that goes by area.
+proof fn cutting_keeps(
+  whole: [Strip],
+  cut: [Strip],
+  pieces: [List<Strip>],
+  measure: fn(Strip) -> Int,
+) {
+  require every strip: Strip {
+    measure(strip) == measure(speck_of(strip)) * area_to_paint(strip)
+  }
+
+  require pieces.size == whole.size
+  require every at, strip in whole { are_pieces_of(pieces[at], strip) }
+  require is_permutation(cut, pieces.flat_map(some_pieces => some_pieces))
+
+  claim cut.sum(measure) == whole.sum(measure)
+
+  spec in_order = pieces.flat_map(some_pieces => some_pieces)
+  permutation_sum(cut, in_order, measure)
+  sum_by_pieces(in_order, pieces, measure)
+  prove every at, strip in whole { pieces[at].sum(measure) == measure(strip) } by {
+    prove every piece in pieces[at] { identical(speck_of(piece), speck_of(strip)) }
+    sum_scaled(pieces[at], measure(speck_of(strip)), s => area_to_paint(s), measure)
+  }
+}
+
+spec fn sidewalk_time(strip: Strip, rates: Rates) -> Int {
+  if strip.ground == :sidewalk { time_needed(strip, rates) } else { 0 }
+}
+
+proof fn jobs_keep_sidewalk_time(jobs: [Job], strips: [Strip], rates: Rates) {
+  require are_jobs_for(jobs, strips, rates)
+
+  claim time_on_sidewalk(jobs) == strips.sum(s => sidewalk_time(s, rates))
 }
