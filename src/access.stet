@@ -1,4 +1,5 @@
 // How the crew gets to each strip, and what the equipment costs.
+import ./ordinary { are_ordinary_rates, is_ordinary_machine, most_cents, most_time }
 import ./rates { Machine, MachineKind, Rates }
 import ./supplies { are_days_for, whole_days }
 import ./units { Length, Minutes, SquareFeet, Usd, plus, times }
@@ -68,6 +69,8 @@ pub spec fn takes_time(job: Job) -> Bool {
   if job.painted_sq_ft == 0 { job.minutes == 0 } else { job.painted_sq_ft > 0 and job.minutes > 0 }
 }
 
+pub spec fn total_time(jobs: [Job]) -> Int { jobs.sum(job => job.minutes.units) }
+
 // These machines are all in the rates, and every job that needs a machine has one that can do it.
 pub spec fn is_fleet_for(names: [Text], jobs: [Job], rates: Rates) -> Bool {
   (every name in names { rates.equipment.has(name) }) and every job in jobs {
@@ -118,14 +121,17 @@ spec fn is_used(name: Text, strips: [Assignment]) -> Bool {
   any strip in strips { strip.access == :machine(name) }
 }
 
+spec fn is_at_listed_prices(rental: Rental, machine: Machine) -> Bool {
+  rental.kind == machine.kind
+    and rental.delivery == machine.delivery
+    and rental.rent.units == rental.days * machine.daily_rate.units
+}
+
 // There's a rental for just the machines that are used, and each pays for one delivery.
 pub spec fn is_billed_once(rentals: Map<Text, Rental>, strips: [Assignment], rates: Rates) -> Bool {
   (every name: Text { rentals.has(name) == is_used(name, strips) })
     and every name, rental in rentals {
-      rates.equipment.get(name) is some(machine)
-        and rental.kind == machine.kind
-        and rental.delivery == machine.delivery
-        and rental.rent.units == rental.days * machine.daily_rate.units
+      rates.equipment.get(name) is some(machine) and is_at_listed_prices(rental, machine)
     }
 }
 
@@ -146,7 +152,12 @@ pub spec fn is_rented_for_its_work(
 
 pub fn rentals_for(strips: [Assignment], rates: Rates) -> Map<Text, Rental> {
   proved require every strip in strips {
-    if strip.access is :machine(_) { strip.job.minutes > 0 }
+    strip.job.minutes >= 0
+      and if strip.access is :machine(name) {
+        strip.job.minutes > 0 and rates.equipment.has(name)
+      } else {
+        true
+      }
   }
 
   claim if succeeds { is_billed_once(result, strips, rates) }
@@ -156,6 +167,14 @@ pub fn rentals_for(strips: [Assignment], rates: Rates) -> Map<Text, Rental> {
 
   claim if succeeds { is_rented_for_its_work(result, strips, rates) }
 
+  spec is_ordinary = are_ordinary_rates(rates) and strips.sum(s => s.job.minutes.units) <= most_time
+  claim if is_ordinary {
+    succeeds
+      and every _, rental in result { rental.rent.units + rental.delivery.units <= most_cents }
+  }
+
+  claim if succeeds { result.size <= rates.equipment.size }
+
   var work_by_machine = Map<Text, Minutes>()
   for at, strip in strips {
     invariant every name: Text { work_by_machine.has(name) == is_used(name, strips[..at]) }
@@ -163,8 +182,12 @@ pub fn rentals_for(strips: [Assignment], rates: Rates) -> Map<Text, Rental> {
       (work_by_machine.get(name)?.units else 0) == time_on(name, strips[..at])
     }
 
-    invariant every _, minutes in work_by_machine { minutes > 0 }
+    invariant every _, minutes in work_by_machine {
+      0 < minutes.units <= strips[..at].sum(s => s.job.minutes.units)
+    }
 
+    prove strips[..at].sum(s => s.job.minutes.units) + strip.job.minutes.units
+      <= strips.sum(s => s.job.minutes.units)
     if strip.access is :machine(name) {
       edit minutes = work_by_machine.get_or_insert(name, 0)
       minutes = plus(minutes, strip.job.minutes)
@@ -173,13 +196,32 @@ pub fn rentals_for(strips: [Assignment], rates: Rates) -> Map<Text, Rental> {
 
   var rentals = Map<Text, Rental>()
   for name, minutes in work_by_machine {
+    invariant every hired: Text {
+      rentals.has(hired) == (work_by_machine.has(hired) and not _rest.has(hired))
+    }
+
+    invariant every hired, rental in rentals {
+      rates.equipment.get(hired) is some(machine)
+        and is_at_listed_prices(rental, machine)
+        and are_days_for(rental.days, work_by_machine[hired].units, rates.hours_per_day)
+    }
+
     rentals[name] = rental_of(rates.equipment[name], minutes, rates)
   }
 
+  proof pigeonhole(rentals.keys(), name => name, rates.equipment.keys())
   rentals
 }
 
 pub fn rental_of(machine: Machine, work: Minutes, rates: Rates) -> Rental {
+  claim if succeeds { is_at_listed_prices(result, machine) }
+  claim if succeeds { are_days_for(result.days, work.units, rates.hours_per_day) }
+  claim if 0 <= work.units <= 5 * most_time
+      and rates.hours_per_day >= 1
+      and is_ordinary_machine(machine) {
+    succeeds and 0 <= result.rent.units and result.rent.units + result.delivery.units <= most_cents
+  }
+
   days = whole_days(work, rates.hours_per_day)
   Rental {
     kind: machine.kind,

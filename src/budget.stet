@@ -5,6 +5,7 @@ import ./access {
   rentals_for,
 }
 import ./fleet
+import ./ordinary { are_ordinary_rates, is_ordinary_wall, most_cents }
 import ./permit { Permit, is_permit_for }
 import ./rates { Percent, Rates }
 import ./supplies { Purchase, are_days_for, buy, is_just_enough, whole_days }
@@ -60,6 +61,7 @@ spec fn has_no_credit(items: Items) -> Bool {
 fn Items.subtotal(self) -> Usd {
   claim if succeeds { result.units == cents_in(self) }
   claim if succeeds and has_no_credit(self) { result >= 0 }
+  claim if has_no_credit(self) and cents_in(self) <= Int.max_value() { succeeds }
 
   supplies = plus(plus(@primer.cost, @paint.cost), @coating.cost)
   var sum = plus(plus(@preparation, supplies), @artist_fee)
@@ -74,6 +76,7 @@ spec fn is_share_of(share: Usd, whole: Usd, percent: Percent) -> Bool {
 
 fn contingency_on(subtotal: Usd, percent: Percent) -> Usd {
   claim if succeeds and subtotal >= 0 { is_share_of(result, subtotal, percent) and result >= 0 }
+  claim if 0 <= subtotal.units and percent <= 100 { succeeds and result <= subtotal }
 
   subtotal.mul_div_decimal(percent, 100, :half_up) else fail TooLarge {}
 }
@@ -85,6 +88,7 @@ spec fn is_per_sq_ft(price: Usd?, total: Usd, area: SquareFeet) -> Bool {
 
 fn per_sq_ft(total: Usd, area: SquareFeet) -> Usd? {
   claim if succeeds and total >= 0 and area >= 0 { is_per_sq_ft(result, total, area) }
+  claim if total >= 0 and area >= 1 { succeeds }
 
   if area == 0 { return none }
 
@@ -100,6 +104,12 @@ pub fn estimate(wall: Wall, rates: Rates) -> Budget {
     succeeds or fails TooLarge
   } else {
     fails
+  }
+
+  claim if wall.strips.all(s => can_be_painted(s, rates))
+      and is_ordinary_wall(wall.strips)
+      and are_ordinary_rates(rates) {
+    succeeds
   }
 
   claim if fails StripError(refusal) { is_fair(refusal, wall.strips, rates) }
@@ -195,6 +205,8 @@ pub fn estimate(wall: Wall, rates: Rates) -> Budget {
   Survey { whole, jobs } = survey.of(wall, rates)
   hired = fleet.cheapest(jobs, rates)
   strips = assign(jobs, hired, rates)
+  prove strips.map(s => s.job) == jobs
+  prove strips.sum(s => s.job.minutes.units) == whole.minutes.units
 
   items = Items {
     preparation: to_cents(whole.preparation),
@@ -204,6 +216,18 @@ pub fn estimate(wall: Wall, rates: Rates) -> Budget {
     rentals: rentals_for(strips, rates),
     permit: permit.for_jobs(jobs, rates),
     artist_fee: to_cents(whole.artist_fee),
+  }
+
+  prove has_no_credit(items)
+  prove if are_ordinary_rates(rates) and is_ordinary_wall(wall.strips) {
+    cents_in(items) <= 2 * 1000 * most_cents
+  } by {
+    sum_bounds(
+      items.rentals.values(),
+      rental => rental.rent.units + rental.delivery.units,
+      0,
+      most_cents,
+    )
   }
 
   subtotal = items.subtotal()

@@ -1,4 +1,5 @@
 import ./access { Access }
+import ./rates { Detail, Machine, PermitFees, Product, Surface }
 import ./samples { brick_strip, round_rates }
 import ./wall { Opening, Strip, StripError, Strips }
 
@@ -51,6 +52,44 @@ test "a refusal names the strip, counting from 1" {
 
 test "a wall that's too large for the arithmetic is refused" {
   expect priced([brick_strip(10_000_000_000_000, 5)]) fails TooLarge {}
+}
+
+test "a million square feet get a budget at the highest ordinary rates" {
+  surface = Surface {
+    preparation_per_sq_ft: 100_000,
+    preparation_minutes_per_sq_ft: 100,
+    primer_coats: 10,
+    texture: 10,
+  }
+
+  detail = Detail { paint_coats: 10, minutes_per_sq_ft: 100, artist_fee_per_sq_ft: 100_000 }
+  product = Product { can_price: 100_000, sq_ft_per_can: 1 }
+  crane = Machine {
+    kind: :lift,
+    reach: 100,
+    stands_on: [:sidewalk],
+    daily_rate: 100_000,
+    delivery: 100_000,
+  }
+
+  dearest = Rates {
+    surfaces: Map.of_pairs([("brick", surface)]),
+    details: Map.of_pairs([("simple", detail)]),
+    primer: product,
+    paint: product,
+    coating: product,
+    coating_coats: 10,
+    coating_minutes_per_sq_ft: 100,
+    equipment: Map.of_pairs([("crane", crane)]),
+    reach_on_foot: 0,
+    sidewalk_permit: PermitFees { application_fee: 100_000, daily_fee: 100_000 },
+    hours_per_day: 1,
+    contingency_percent: 100,
+  }
+
+  budget = estimate(Wall { name: "Dam", strips: [brick_strip(10_000, 100, :sidewalk)] }, dearest)
+  expect budget.working_days == 20_000_000 and budget.items.paint.cans == 100_000_000
+  expect budget.total == 68_400_000_400_000
 }
 
 test "equipment goes up to its reach and no higher" {

@@ -8,7 +8,8 @@
 // all the remaining jobs that it can do, and its cost is settled at once. On each kind of ground,
 // the jobs that are taken are always the lowest ones. Two fleets that have taken the same jobs face
 // the same choices from then on, so only the cheaper is kept.
-import ./access { Job, can_any_do, can_do, is_fleet_for, rental_of }
+import ./access { Job, can_any_do, can_do, is_fleet_for, rental_of, total_time }
+import ./ordinary { are_ordinary_rates, most_cents, most_time }
 import ./rates { Machine, Rates }
 import ./units { Minutes, Usd, plus }
 import ./wall { Ground }
@@ -16,6 +17,9 @@ import ./wall { Ground }
 // The jobs on one kind of ground, lowest first. The first n of them take `minutes_for[n]`.
 type Queue { jobs: List<Job>, minutes_for: List<Minutes> }
   claim @minutes_for.size == @jobs.size + 1 and every minutes in @minutes_for { minutes >= 0 }
+  claim every later, minutes in @minutes_for {
+    every at in 0..later { @minutes_for[at] <= minutes }
+  }
   claim every later, job in @jobs {
     every at in 0..later {
       @jobs[at].height <= job.height and @jobs[at].ground == job.ground
@@ -48,12 +52,25 @@ spec fn are_sound(fleets: Map<Progress, Fleet>, queues: [Queue], rates: Rates) -
   every taken, fleet in fleets { can_take(fleet.machines, taken, queues, rates) }
 }
 
+spec fn cost_at_most(fleets: Map<Progress, Fleet>, machine_count: Int) -> Bool {
+  every _, fleet in fleets { 0 <= fleet.cost.units <= machine_count * most_cents }
+}
+
+spec fn are_short(queues: [Queue]) -> Bool {
+  queues.size <= 5 and every queue in queues {
+    every minutes in queue.minutes_for { minutes.units <= most_time }
+  }
+}
+
 // Returns the names of the machines to hire, with the lowest daily rate first.
 pub fn cheapest(jobs: [Job], rates: Rates) -> List<Text> {
   proved require every job in jobs { job.minutes >= 0 }
   proved require is_fleet_for(rates.equipment.keys(), jobs, rates)
   claim never panics
   claim if succeeds { is_fleet_for(result, jobs, rates) }
+
+  spec is_ordinary = are_ordinary_rates(rates) and total_time(jobs) <= most_time
+  claim if is_ordinary { succeeds }
 
   queues = queues_of(jobs, rates)
   var fleets = Map<Progress, Fleet>()
@@ -62,6 +79,7 @@ pub fn cheapest(jobs: [Job], rates: Rates) -> List<Text> {
   for at, name in names {
     invariant are_sound(fleets, queues, rates)
     invariant any taken, _ in fleets { exhausts(taken, names[..at], queues, rates) }
+    invariant if is_ordinary { cost_at_most(fleets, at) }
 
     add_fleets_with(name, edit fleets, queues, rates)
   }
@@ -87,6 +105,7 @@ pub fn cheapest(jobs: [Job], rates: Rates) -> List<Text> {
 
 // Ties go by name, so that the order of the equipment in the rates doesn't matter.
 fn by_daily_rate(rates: Rates) -> List<Text> {
+  claim result.size == rates.equipment.size
   claim every name: Text { result.has(name) == rates.equipment.has(name) }
 
   rates.equipment.keys().sorted_by(name => (rates.equipment[name].daily_rate, name[..]))
@@ -108,6 +127,8 @@ fn queues_of(jobs: [Job], rates: Rates) -> List<Queue> {
     }
   }
 
+  claim if total_time(jobs) <= most_time { succeeds and are_short(result) }
+
   Ground.all.map(
     ground => queue_of(jobs.filter(job => job.ground == ground and job.needs_machine(rates)))
   )
@@ -116,10 +137,21 @@ fn queues_of(jobs: [Job], rates: Rates) -> List<Queue> {
 fn queue_of(take jobs: List<Job>) -> Queue {
   proved require every job in jobs { job.minutes >= 0 and job.ground == jobs[0].ground }
   claim if succeeds { is_permutation(result.jobs, jobs) }
+  claim if total_time(jobs) <= most_time {
+    succeeds and every minutes in result.minutes_for { minutes.units <= most_time }
+  }
 
   jobs.sort_by(job => job.height)
   var minutes_for: List<Minutes> = [0]
-  for at, job in jobs { minutes_for.push(plus(minutes_for[at], job.minutes)) }
+  prove total_time(jobs) == total_time(old jobs)
+  for at, job in jobs {
+    invariant minutes_for.size == at + 1 and minutes_for[at].units == total_time(jobs[..at])
+    invariant every minutes in minutes_for { 0 <= minutes <= minutes_for[at] }
+
+    prove total_time(jobs[..at]) + job.minutes.units <= total_time(jobs)
+    minutes_for.push(plus(minutes_for[at], job.minutes))
+  }
+
   Queue { jobs, minutes_for }
 }
 
@@ -148,12 +180,26 @@ fn add_fleets_with(name: Str, edit fleets: Map<Progress, Fleet>, queues: [Queue]
     }
   }
 
+  spec is_ordinary = are_ordinary_rates(rates) and are_short(queues)
+  claim every tried in 0..1000 {
+    if is_ordinary and cost_at_most(old fleets, tried) {
+      succeeds and cost_at_most(fleets, tried + 1)
+    }
+  }
+
   machine = rates.equipment[name]
   limits = queues.map(queue => queue.count_within(machine))
   found = fleets.keys()
   for done, before in found {
     invariant are_sound(fleets, queues, rates)
-    invariant every taken in found { fleets.has(taken) }
+    invariant every taken in found {
+      fleets.has(taken) and fleets[taken].cost <= (old fleets)[taken].cost
+    }
+
+    invariant every tried in 0..1000 {
+      if is_ordinary and cost_at_most(old fleets, tried) { cost_at_most(fleets, tried + 1) }
+    }
+
     invariant every taken in found[..done] {
       any after, _ in fleets { is_step(taken, after, machine, queues) }
     }
@@ -165,6 +211,8 @@ fn add_fleets_with(name: Str, edit fleets: Map<Progress, Fleet>, queues: [Queue]
 
     var minutes: Minutes = 0
     for at, queue in queues {
+      invariant if is_ordinary { 0 <= minutes.units <= at * most_time }
+
       minutes = plus(minutes, queue.minutes_for[after[at]] - queue.minutes_for[before[at]])
     }
 

@@ -1,5 +1,6 @@
 // The permit for working on a sidewalk.
-import ./access { Job, takes_time }
+import ./access { Job, takes_time, total_time }
+import ./ordinary { are_ordinary_rates, most_cents, most_time }
 import ./rates { Rates }
 import ./supplies { are_days_for, whole_days }
 import ./units { Minutes, Usd, plus, times }
@@ -27,6 +28,10 @@ pub fn for_jobs(jobs: [Job], rates: Rates) -> Permit? {
   claim if succeeds { is_permit_for(result, jobs, rates) }
   claim if succeeds and jobs.any(job => job.ground == :sidewalk and job.painted_sq_ft > 0) {
     result is some(issued) and issued.days >= 1
+  }
+
+  claim if are_ordinary_rates(rates) and total_time(jobs) <= most_time {
+    succeeds and (result?.cost.units else 0) <= most_cents
   }
 
   var minutes: Minutes = 0

@@ -1,4 +1,5 @@
 // Turns exact amounts of work into what can be bought: whole cans and whole days.
+import ./ordinary { is_ordinary_product, most_cents }
 import ./rates { Product, WorkingDay }
 import ./units { Coverage, Minutes, Usd, times }
 
@@ -14,6 +15,9 @@ pub spec fn is_just_enough(purchase: Purchase, need: Int, product: Product) -> B
 
 pub fn buy(need: Coverage, product: Product) -> Purchase {
   claim if succeeds { is_just_enough(result, need.units, product) }
+  claim if 0 <= need <= 100_000_000 and is_ordinary_product(product) {
+    succeeds and result.cost.units <= most_cents
+  }
 
   can = times(Coverage(1), product.sq_ft_per_can)
   cans = need.units.ceil_div(can.units)

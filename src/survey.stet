@@ -1,5 +1,8 @@
 // Goes along a wall, adding up its work and refusing any strip that can't be painted.
-import ./access { Job, are_jobs_for, is_fleet_for, is_job_for, is_within_reach, takes_time }
+import ./access {
+  Job, are_jobs_for, is_fleet_for, is_job_for, is_within_reach, takes_time, total_time,
+}
+import ./ordinary { are_ordinary_rates, face_of, is_ordinary_wall, is_ordinary_work, most_face }
 import ./rates { Rates }
 import ./wall { Problem, Strip, StripError, Wall, area_to_paint, openings_fit }
 import ./work {
@@ -63,11 +66,23 @@ pub fn of(wall: Wall, rates: Rates) -> Survey {
     every job in result.jobs { takes_time(job) }
   }
 
+  spec is_ordinary = are_ordinary_rates(rates)
+    and is_ordinary_wall(wall.strips)
+    and wall.strips.all(s => can_be_painted(s, rates))
+  claim if is_ordinary { succeeds and is_ordinary_work(result.whole, most_face) }
+  claim if succeeds { total_time(result.jobs) == result.whole.minutes.units }
+
   var whole = Work {}, jobs = List<Job>()
   for at, strip in wall.strips {
     invariant jobs.size == at
       and every done in 0..at { is_job_for(jobs[done], wall.strips[done], rates) }
+    invariant if is_ordinary {
+      is_ordinary_work(whole, wall.strips[..at].sum(s => face_of(s)))
+    }
 
+    prove wall.strips[..at].sum(s => face_of(s)) + face_of(strip)
+      <= wall.strips.sum(s => face_of(s))
+    prove 0 <= wall.strips[..at].sum(s => face_of(s))
     (part, job) = of_strip(strip, rates) catch Problem(problem) {
       fail StripError { strip: at + 1, problem }
     }

@@ -74,7 +74,11 @@ pub spec fn openings_fit(strip: Strip) -> Bool {
 
 pub fn Strip.painted_area(self) -> SquareFeet {
   claim if succeeds { result.units == area_to_paint(self) and result >= 0 }
-  claim if succeeds { openings_fit(self) }
+  claim if succeeds {
+    openings_fit(self) and result.units <= @width.units * @height.units
+  }
+
+  claim if openings_fit(self) and @width.units * @height.units <= Int.max_value() { succeeds }
   claim if fails Problem(problem) { problem is :openings_dont_fit and not openings_fit(self) }
 
   whole = area_of(@width, @height)

@@ -1,8 +1,11 @@
 // What it takes to paint a strip, or several. Nothing here is rounded, so the sum for a wall
 // doesn't depend on how the wall was cut into strips.
+import ./ordinary {
+  are_ordinary_rates, face_of, is_ordinary_work, most_face, ordinary_rates_call_for_little,
+}
 import ./rates { Rates }
-import ./units { Coverage, Minutes, SquareFeet, UnroundedUsd, over_area, plus, times }
-import ./wall { Problem, Strip, area_to_paint }
+import ./units { Coverage, Minutes, SquareFeet, TooLarge, UnroundedUsd, over_area, plus, times }
+import ./wall { Problem, Strip, area_to_paint, openings_fit }
 
 pub data Work {
   area: SquareFeet = 0,
@@ -74,11 +77,18 @@ pub fn for_strip(strip: Strip, rates: Rates) -> Work {
   claim if succeeds { result.preparation.units == preparation_due(strip, rates) }
   claim if succeeds { result.artist_fee.units == fee_due(strip, rates) }
   claim if succeeds { is_not_negative(result) }
+  claim if succeeds and are_ordinary_rates(rates) { is_ordinary_work(result, face_of(strip)) }
+  claim if are_ordinary_rates(rates) and face_of(strip) <= most_face and openings_fit(strip) {
+    never fails TooLarge
+  }
 
   surface = rates.surfaces.get(strip.surface) else fail Problem.unknown_surface(strip.surface)
   detail = rates.details.get(strip.detail) else fail Problem.unknown_detail(strip.detail)
   area = strip.painted_area()
+  proof ordinary_rates_call_for_little(strip, rates)
   coat: Coverage = over_area(surface.texture, area)
+  prove coat.units == one_coat(strip, rates)
+  prove coat.units * rates.coating_coats == coating_needed(strip, rates)
   coating_pace = times(rates.coating_minutes_per_sq_ft, rates.coating_coats)
   pace = plus(plus(surface.preparation_minutes_per_sq_ft, detail.minutes_per_sq_ft), coating_pace)
   Work {
