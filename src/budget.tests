@@ -117,6 +117,24 @@ test "equipment only stands on its own kinds of ground" {
   }
 }
 
+test "of two hired machines with the same daily rate, a strip goes to the first by name" {
+  // Each is the only one that stands on some strip's ground, and both stand on pavement.
+  (on_soil, on_slope) = each(("a", "b"), ("b", "a"))
+  ladder = round_rates().equipment["ladder"]
+  var equipment = Map<Text, Machine>()
+  equipment[on_soil] = Machine { ..ladder, stands_on: [:pavement, :soil] }
+  equipment[on_slope] = Machine {
+    ..ladder,
+    stands_on: [:pavement, :slope],
+    reach: 20,
+    delivery: 30,
+  }
+
+  strips: Strips = [brick_strip(8, 10, :soil), brick_strip(8, 10, :slope), brick_strip(8, 10)]
+  budget = estimate(Wall { name: "Wall", strips }, Rates { ..round_rates(), equipment })
+  expect access_in(budget) == [:machine(on_soil), :machine(on_slope), :machine("a")]
+}
+
 test "a strip with nothing to paint needs no equipment, however tall it is" {
   glass = Opening { kind: :window, width: 10, height: 90, painted: false }
   budget = priced([Strip { ..brick_strip(10, 90), openings: [glass] }])
