@@ -30,5 +30,11 @@ expect_text err 'strip 2: no equipment reaches 99 ft'
 expect_exit 2 "$PROGRAM" "$examples/rates.json" missing
 expect_text err 'no such file or folder'
 
+# A budget that was cut short mustn't pass for a whole one.
+if [ -c /dev/full ]; then
+  expect_exit 3 sh -c '"$@" > /dev/full' sh "$PROGRAM" "$examples/rates.json" "$examples/library.json"
+  expect_text err 'the output is incomplete'
+fi
+
 expect_exit 0 "$PROGRAM" --help
 expect_text out usage

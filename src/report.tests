@@ -1,0 +1,86 @@
+// The proofs stop at the Budget, so these read the printed text back and compare it with that.
+import ./budget { estimate }
+import ./samples { brick_strip, round_rates }
+import ./sketches { RatesSketch, StripSketches, rates_from, wall_from }
+import ./units { Feet, SquareFeet }
+import ./wall { Opening, Strip, Wall }
+
+// Columns are two or more spaces apart.
+fn cells_of(line: Str) -> List<Text> {
+  var cells = List<Text>()
+  for cell in line.split_text("  ") {
+    if not cell.is_blank() { cells.push(cell.trim()) }
+  }
+
+  cells
+}
+
+data PrintedItem { name: Text, count: Int?, cost: Usd? }
+
+fn item_from(line: Str) -> PrintedItem {
+  cells = cells_of(line.replace(",", ""))
+  PrintedItem {
+    name: cells[0],
+    count: if cells.size == 3 { cells[1].cut(' ').0.to_int() } else { none },
+    cost: Usd.read(cells[cells.size - 1].trim_prefix("$")),
+  }
+}
+
+fn item(name: Str, cost: Usd, count: Int? = none) -> PrintedItem {
+  PrintedItem { name, count, cost }
+}
+
+test "every item is printed once, and they add up" (strips: StripSketches, terms: RatesSketch) {
+  priced = estimate(wall_from(strips), rates_from(terms, has_crane: true))
+  items = priced.items
+  var wanted: List<PrintedItem> = [
+    item("Preparation", items.preparation),
+    item("Primer", items.primer.cost, items.primer.cans),
+    item("Paint", items.paint.cost, items.paint.cans),
+    item("Protective coating", items.coating.cost, items.coating.cans),
+  ]
+  for name, rental in items.rentals {
+    wanted.push(item("Rental: {name} ({rental.kind.name})", rental.rent, rental.days))
+    wanted.push(item("Delivery: {name}", rental.delivery))
+  }
+
+  if items.permit is some(permit) {
+    wanted.push(item("Sidewalk permit", permit.cost, permit.days))
+  }
+
+  wanted.push(item("Artist's fee", items.artist_fee))
+  wanted.push(item("Subtotal", Usd.units(wanted.sum(row => row.cost?.units else 0))))
+  wanted.push(item("Contingency", priced.contingency))
+  wanted.push(item("Total", priced.total))
+
+  text = of([priced])
+  expect text.lines().filter(line => line.has('$')).map(item_from) == wanted
+}
+
+test "each strip is printed with its own size and access" (
+  strips: StripSketches,
+  terms: RatesSketch,
+) {
+  mural = wall_from(strips)
+  priced = estimate(mural, rates_from(terms, has_crane: true))
+  text = of([priced]).replace(",", "")
+  for at, strip in mural.strips {
+    cells = cells_of(text.lines()[4 + at])
+    expect cells[0].to_int() == at + 1 and cells[4] == strip.ground.name
+    expect Feet.read(cells[1]) == strip.width and Feet.read(cells[2]) == strip.height
+    expect SquareFeet.read(cells[3]) == priced.strips[at].job.painted_sq_ft
+    expect match priced.strips[at].access {
+      :nothing_to_paint => cells[5] == "nothing to paint"
+      :on_foot => cells[5] == "on foot"
+      :machine(name) => cells[5] == name
+    }
+  }
+}
+
+test "a wall with nothing to paint has no price per square foot" {
+  glass = Opening { kind: :window, width: 10, height: 9, painted: false }
+  shop = Wall { name: "Shop", strips: [Strip { ..brick_strip(10, 9), openings: [glass] }] }
+  priced = estimate(shop, round_rates())
+  text = of([priced, priced])
+  expect cells_of(text.lines().last() else "") == ["Shop", "0", "0", "$0.00", "-"]
+}
