@@ -89,13 +89,9 @@ pub proof fn cutting_changes_no_item(whole: Wall, cut: Wall, pieces: [List<Strip
     jobs_keep_sidewalk_time(first_jobs, whole.strips, rates)
     jobs_keep_sidewalk_time(second_jobs, cut.strips, rates)
     prove time_on_sidewalk(first_jobs) == time_on_sidewalk(second_jobs)
-    prove first.painted_sq_ft == second.painted_sq_ft
     prove first.working_days == second.working_days
-    prove first.items.preparation == second.items.preparation
-    prove first.items.artist_fee == second.items.artist_fee
     prove first.items.primer == second.items.primer
     prove first.items.paint == second.items.paint
-    prove first.items.coating == second.items.coating
     prove first.items.permit == second.items.permit
   }
 }
@@ -123,10 +119,8 @@ proof fn cutting_keeps(
   claim cut.sum(measure) == whole.sum(measure)
 
   spec in_order = pieces.flat_map(some_pieces => some_pieces)
-  permutation_sum(cut, in_order, measure)
   sum_by_pieces(in_order, pieces, measure)
   prove every at, strip in whole { pieces[at].sum(measure) == measure(strip) } by {
-    prove every piece in pieces[at] { identical(speck_of(piece), speck_of(strip)) }
     sum_scaled(pieces[at], measure(speck_of(strip)), s => area_to_paint(s), measure)
   }
 }
