@@ -151,13 +151,9 @@ pub spec fn is_rented_for_its_work(
 }
 
 pub fn rentals_for(strips: [Assignment], rates: Rates) -> Map<Text, Rental> {
+  proved require every strip in strips { strip.job.minutes >= 0 }
   proved require every strip in strips {
-    strip.job.minutes >= 0
-      and if strip.access is :machine(name) {
-        strip.job.minutes > 0 and rates.equipment.has(name)
-      } else {
-        true
-      }
+    if strip.access is :machine(name) { strip.job.minutes > 0 and rates.equipment.has(name) }
   }
 
   claim if succeeds { is_billed_once(result, strips, rates) }

@@ -5,7 +5,7 @@ import ./access {
   rentals_for,
 }
 import ./fleet
-import ./ordinary { are_ordinary_rates, is_ordinary_wall, most_cents }
+import ./ordinary { are_ordinary_rates, is_ordinary_wall, most_cents, most_machines }
 import ./permit { Permit, is_permit_for }
 import ./rates { Percent, Rates }
 import ./supplies { Purchase, are_days_for, buy, is_just_enough, whole_days }
@@ -106,6 +106,7 @@ pub fn estimate(wall: Wall, rates: Rates) -> Budget {
     fails
   }
 
+  // No number overflows for a wall and rates of ordinary size.
   claim if wall.strips.all(s => can_be_painted(s, rates))
       and is_ordinary_wall(wall.strips)
       and are_ordinary_rates(rates) {
@@ -139,6 +140,7 @@ pub fn estimate(wall: Wall, rates: Rates) -> Budget {
       and every at, strip in wall.strips { is_safe(result.strips[at].access, strip, rates) }
   }
 
+  // Machines and the permit are paid for once, and for just the days that their work takes.
   claim if succeeds { is_billed_once(result.items.rentals, result.strips, rates) }
   claim if succeeds {
     is_rented_for_its_work(result.items.rentals, result.strips, rates)
@@ -220,7 +222,7 @@ pub fn estimate(wall: Wall, rates: Rates) -> Budget {
 
   prove has_no_credit(items)
   prove if are_ordinary_rates(rates) and is_ordinary_wall(wall.strips) {
-    cents_in(items) <= 2 * 1000 * most_cents
+    cents_in(items) <= 2 * most_machines * most_cents
   } by {
     sum_bounds(
       items.rentals.values(),

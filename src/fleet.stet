@@ -9,10 +9,12 @@
 // the jobs that are taken are always the lowest ones. Two fleets that have taken the same jobs face
 // the same choices from then on, so only the cheaper is kept.
 import ./access { Job, can_any_do, can_do, is_fleet_for, rental_of, total_time }
-import ./ordinary { are_ordinary_rates, most_cents, most_time }
+import ./ordinary { are_ordinary_rates, most_cents, most_machines, most_time }
 import ./rates { Machine, Rates }
 import ./units { Minutes, Usd, plus }
 import ./wall { Ground }
+
+part proofs/fleet
 
 // The jobs on one kind of ground, lowest first. The first n of them take `minutes_for[n]`.
 type Queue { jobs: List<Job>, minutes_for: List<Minutes> }
@@ -30,37 +32,6 @@ type Queue { jobs: List<Job>, minutes_for: List<Minutes> }
 type Progress = List<Int>
 
 type Fleet { machines: List<Text>, cost: Usd }
-
-// These machines can do all the jobs that have been taken.
-spec fn can_take(names: [Text], taken: [Int], queues: [Queue], rates: Rates) -> Bool {
-  (every name in names { rates.equipment.has(name) })
-    and taken.size == queues.size
-    and every at, queue in queues {
-      0 <= taken[at] <= queue.jobs.size
-        and every job in queue.jobs[..taken[at]] { can_any_do(names, job, rates) }
-    }
-}
-
-// No job that's left can be done by one of these machines.
-spec fn exhausts(taken: [Int], names: [Text], queues: [Queue], rates: Rates) -> Bool {
-  taken.size == queues.size and every at, queue in queues {
-    every place, job in queue.jobs { place < taken[at] or not can_any_do(names, job, rates) }
-  }
-}
-
-spec fn are_sound(fleets: Map<Progress, Fleet>, queues: [Queue], rates: Rates) -> Bool {
-  every taken, fleet in fleets { can_take(fleet.machines, taken, queues, rates) }
-}
-
-spec fn cost_at_most(fleets: Map<Progress, Fleet>, machine_count: Int) -> Bool {
-  every _, fleet in fleets { 0 <= fleet.cost.units <= machine_count * most_cents }
-}
-
-spec fn are_short(queues: [Queue]) -> Bool {
-  queues.size <= 5 and every queue in queues {
-    every minutes in queue.minutes_for { minutes.units <= most_time }
-  }
-}
 
 // Returns the names of the machines to hire, with the lowest daily rate first.
 pub fn cheapest(jobs: [Job], rates: Rates) -> List<Text> {
@@ -162,13 +133,6 @@ fn Queue.count_within(self, machine: Machine) -> Int {
   @jobs.partition_point(job => can_do(machine, job))
 }
 
-// The machine has taken all that it can of the jobs that were left.
-spec fn is_step(before: [Int], after: [Int], machine: Machine, queues: [Queue]) -> Bool {
-  before.size == queues.size
-    and after.size == queues.size
-    and every at, queue in queues { after[at] == max(before[at], queue.count_within(machine)) }
-}
-
 // Tries adding one machine to each fleet that has been found so far.
 fn add_fleets_with(name: Str, edit fleets: Map<Progress, Fleet>, queues: [Queue], rates: Rates) {
   proved require rates.equipment.has(name) and are_sound(fleets, queues, rates)
@@ -181,7 +145,7 @@ fn add_fleets_with(name: Str, edit fleets: Map<Progress, Fleet>, queues: [Queue]
   }
 
   spec is_ordinary = are_ordinary_rates(rates) and are_short(queues)
-  claim every tried in 0..1000 {
+  claim every tried in 0..most_machines {
     if is_ordinary and cost_at_most(old fleets, tried) {
       succeeds and cost_at_most(fleets, tried + 1)
     }
@@ -196,7 +160,7 @@ fn add_fleets_with(name: Str, edit fleets: Map<Progress, Fleet>, queues: [Queue]
       fleets.has(taken) and fleets[taken].cost <= (old fleets)[taken].cost
     }
 
-    invariant every tried in 0..1000 {
+    invariant every tried in 0..most_machines {
       if is_ordinary and cost_at_most(old fleets, tried) { cost_at_most(fleets, tried + 1) }
     }
 

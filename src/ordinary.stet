@@ -12,6 +12,7 @@ import ./work {
 pub spec fn face_of(strip: Strip) -> Int { strip.width.units * strip.height.units }
 
 pub const most_face = 1_000_000 * 10_000
+pub const most_machines = 1000
 
 // Up to a million square feet, with at least one to paint.
 pub spec fn is_ordinary_wall(strips: [Strip]) -> Bool {
@@ -42,7 +43,7 @@ pub spec fn are_ordinary_rates(rates: Rates) -> Bool {
         and detail.paint_coats <= 10
     })
     and (every _, machine in rates.equipment { is_ordinary_machine(machine) })
-    and rates.equipment.size <= 1000
+    and rates.equipment.size <= most_machines
     and is_ordinary_product(rates.primer)
     and is_ordinary_product(rates.paint)
     and is_ordinary_product(rates.coating)
