@@ -29,6 +29,10 @@ The spec is a short brief. These are the guesses that the owner is most likely t
   going up, and cans and days up to a whole one.
 - Each machine's days are rounded up separately, so together they can exceed the working days.
 - Of two hired machines with the same daily rate, a strip goes to the one whose name sorts first.
+- If two sets of machines cost the same, either may be hired. Which one doesn't depend on how the wall
+  is cut, or on the order of the strips or the equipment.
+- A wall is refused as too large if the cost of any set of machines that's tried would overflow, even
+  one that wouldn't be hired. That takes a price far beyond any real one.
 - Paint is counted as one product, and not by color.
 - The artist's fee pays for the painting and coating. Other labor belongs in the cost of preparation.
 - Equipment has to reach a strip's full height, even if there's an unpainted window at the top.

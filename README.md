@@ -91,25 +91,51 @@ NOTES.md says how equipment is chosen and how amounts are rounded.
 
 ## What's proved and what's tested
 
-**Proved,** for every budget that `estimate` returns:
+**Proved,** for every call of `estimate`:
+- It never panics, provided that memory doesn't run out.
+- A strip can be painted if its surface and detail have rates, its openings fit, and it can be reached
+  or has nothing to paint. A wall with a strip that can't be painted gets no budget. A refusal that
+  names a strip names the first such one, and the reason that it gives is true.
+- Any other wall gets a budget, or is refused as too large. That can't happen to a wall of up to a
+  million square feet, with at least one to paint, at ordinary rates. Those have prices of up to
+  $100,000, up to 10 coats and up to 1,000 machines, and src/ordinary.stet has the other bounds.
+
+**Proved,** for every budget that it returns:
+- Its strips have the size, ground and area to paint of the wall's, in order. Its painted area is
+  their sum, and its working days are just enough for their work.
 - Every strip with something to paint is within reach on foot, or has a machine that reaches its top
   and can stand on its ground.
-- Each machine that's used has one delivery, at its listed price, and rent at its daily rate. No
-  other machine is charged for.
-- Primer, paint and coating are whole cans at their listed price. They cover the wall, and one can
-  fewer wouldn't.
-- The area that those cans cover leaves out unpainted windows and doors, and one more unpainted
-  opening never calls for more paint.
-- The subtotal is the sum of the items, and the total is that plus the contingency.
+- Each machine that's used has one delivery, at its listed price. It's rented at its daily rate for
+  just enough days to do the work on its strips, and for at least one. No other machine is charged for.
+- There's a permit just when there's something to paint above a sidewalk. It has one application fee,
+  and a daily fee for just enough days to do that work.
+- Primer, paint and coating are whole cans at their listed price. They cover the wall, leaving out
+  unpainted windows and doors, and one can fewer wouldn't.
+- Preparation, the artist's fee, contingency and the price per square foot are the exact amounts, to
+  the nearest cent.
+- No item is negative. The subtotal is the sum of the items, and the total is that plus the contingency.
 
-**Only tested,** by examples and against a plain model that tries every set of machines:
-- The cheapest set of machines is hired, and a wall is only called out of reach when it is.
-- The numbers of working, rental and permit days, and the amounts for preparation, the permit, the
-  artist's fee and contingency.
-- Cutting a wall into more strips, or reordering them, changes no item.
+**Proved,** of two walls that both get a budget at the same rates (src/proved.stet):
+- Leaving one more window or door unpainted never adds a can or a cent of primer, paint or coating.
+- Cutting the strips into pieces, and reordering them, doesn't change the painted area, the working
+  days or any item other than rent and delivery.
 
-Reading the files, the refusals and the printed text and JSON are tested by examples. Ranges and
-overflow are **checked at run time**.
+The proofs take the standard library's claims as given, such as that a sort sorts. They start at a
+`Wall` and `Rates`, and stop at the `Budget`.
+
+**Only tested,** on examples and on generated walls and rates:
+- The cheapest set of machines is hired, each strip goes to the hired one with the lowest daily rate,
+  and a strip that's within reach on foot gets none. The whole budget is compared with a plain model
+  that tries every set.
+- Cutting and reordering the strips doesn't change rent and delivery either, and so doesn't change the
+  total. The cuts go anywhere, including through windows.
+- Leaving one more opening unpainted never raises the total.
+- The order of the equipment in the rates doesn't matter.
+- The printed text shows each strip and each item as the budget has them.
+
+Reading the files, the wording of refusals, the exit codes, the table that compares walls and the JSON
+are tested by examples. The ranges of the numbers in a file, and overflow beyond the ordinary sizes,
+are **checked at run time**.
 
 A million strips with 15 machines take under two seconds, and 30 strips with 200 machines take under
 a tenth of one. The search for equipment grows quickly when both are large: 1,000 strips of different
