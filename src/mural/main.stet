@@ -2,11 +2,8 @@
 import cli
 import io
 import json { Json }
+import mural { Budget, Rates, Wall }
 import system
-import ./budget { Budget }
-import ./rates { Rates }
-import ./report
-import ./wall { Wall }
 
 type WallFiles = List<cli.File> where it.size > 0
 
@@ -33,7 +30,7 @@ fn load<T: Json + Owned>(file: cli.File) -> T {
 
 fn budget_for(file: cli.File, prices: Rates) -> Budget {
   described = load<Wall>(file)
-  budget.estimate(described, prices) catch e { fail refusal(file, "{e}") }
+  mural.estimate(described, prices) catch e { fail refusal(file, "{e}") }
 }
 
 fn run(options: Options) {
@@ -42,7 +39,7 @@ fn run(options: Options) {
   output = if options.as_json {
     json.pretty(json.encode(budgets)) + "\n"
   } else {
-    report.of(budgets)
+    mural.text_of(budgets)
   }
 
   io.with_stdout(add => add(output)) catch e {

@@ -1,12 +1,12 @@
 // These tests run the real main on a simulated machine.
 import json
+import mural { Usd }
 import server/scenarios { CommandResult, run_command }
-import ./units { Usd }
 
-const sample_rates: Str = embed "../examples/rates.json"
-const library: Str = embed "../examples/library.json"
-const underpass: Str = embed "../examples/underpass.json"
-const library_budget: Str = embed "../examples/library.txt"
+const sample_rates: Str = embed "../../examples/rates.json"
+const library: Str = embed "../../examples/library.json"
+const underpass: Str = embed "../../examples/underpass.json"
+const library_budget: Str = embed "../../examples/library.txt"
 
 fn with_files(rates_json: Str, wall_json: Str, scene: fn()) {
   scenarios.run(
