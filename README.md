@@ -6,10 +6,10 @@ scaffold for each strip, and gives an itemized budget.
 
 ## The command
 
-    stet build
-    tmp/main examples/rates.json examples/library.json
-    tmp/main examples/rates.json examples/library.json examples/underpass.json
-    tmp/main --json examples/rates.json examples/library.json
+    stet build src/mural/main.stet
+    tmp/mural examples/rates.json examples/library.json
+    tmp/mural examples/rates.json examples/library.json examples/underpass.json
+    tmp/mural --json examples/rates.json examples/library.json
 
 With several walls it ends with a table that compares them. The first run prints:
 
@@ -40,24 +40,23 @@ be read, and 3 if the output can't be written.
 
 ## The library
 
-`budget.estimate(wall, rates)` returns a `Budget`, and `report.of(budgets)` writes budgets as text.
-Neither touches a file. From a module in src/:
+To use it from another Stet project, run `stet add FOLDER city/mural` there, with this project's folder.
+`mural.estimate(wall, rates)` returns a `Budget`, and `mural.text_of(budgets)` writes budgets as text.
+Neither touches a file.
 
+    import city/mural { Rates, Strip, Wall }
     import io
     import json
-    import ./budget
-    import ./rates { Rates }
-    import ./wall { Strip, Wall }
 
     fn main() {
-      prices = json.decode_strict<Rates>(io.read("examples/rates.json"))
+      prices = json.decode_strict<Rates>(io.read("rates.json"))
       strip = Strip { width: 40, height: 14, surface: "brick", detail: "simple", ground: :sidewalk }
-      priced = budget.estimate(Wall { name: "Market", strips: [strip] }, prices)
+      priced = mural.estimate(Wall { name: "Market", strips: [strip] }, prices)
       Console.print("{priced.items.paint.cans} cans of paint, ${priced.total} in all")
     }
 
-`estimate` fails with a `wall.StripError`, which names the strip and its problem, or with
-`units.TooLarge` if a number would overflow.
+`estimate` fails with a `StripError`, which names the strip and its problem, or with `TooLarge` if a
+number would overflow. mural.stet lists all that a caller can use.
 
 ## The files
 

@@ -25,11 +25,11 @@ pub fn can_do(machine: Machine, job: Job) -> Bool {
   job.height <= machine.reach and machine.stands_on.has(job.ground)
 }
 
-pub fn Job.needs_machine(self, rates: Rates) -> Bool {
+internal fn Job.needs_machine(self, rates: Rates) -> Bool {
   @painted_sq_ft > 0 and @height > rates.reach_on_foot
 }
 
-pub fn Job.check_reachable(self, rates: Rates) {
+internal fn Job.check_reachable(self, rates: Rates) {
   if @needs_machine(rates) and not rates.equipment.any((_, machine) => can_do(machine, self)) {
     fail Problem.out_of_reach(@height, @ground)
   }
@@ -227,4 +227,4 @@ pub fn rental_of(machine: Machine, work: Minutes, rates: Rates) -> Rental {
   }
 }
 
-pub fn Rental.cost(self) -> Usd { plus(@rent, @delivery) }
+internal fn Rental.cost(self) -> Usd { plus(@rent, @delivery) }

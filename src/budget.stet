@@ -1,4 +1,4 @@
-// The library's entry: `estimate` prices a wall at the given rates.
+// Prices a wall at the given rates. The claims on `estimate` are the library's guarantees.
 import json { Json }
 import ./access {
   Assignment, Rental, assign, is_billed_once, is_job_for, is_rented_for_its_work, is_safe,

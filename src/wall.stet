@@ -72,7 +72,7 @@ pub spec fn openings_fit(strip: Strip) -> Bool {
     and strip.openings.sum(opening => area_taken(opening)) <= strip.width.units * strip.height.units
 }
 
-pub fn Strip.painted_area(self) -> SquareFeet {
+internal fn Strip.painted_area(self) -> SquareFeet {
   claim if succeeds { result.units == area_to_paint(self) and result >= 0 }
   claim if succeeds {
     openings_fit(self) and result.units <= @width.units * @height.units

@@ -7,6 +7,7 @@ import json
 import os
 import random
 import subprocess
+import tempfile
 from decimal import Decimal
 from pathlib import Path
 
@@ -72,5 +73,7 @@ def check(strip_count, machine_count):
 
 
 random.seed(1)
-check(strip_count=100_000, machine_count=20)
-check(strip_count=50, machine_count=200)
+with tempfile.TemporaryDirectory() as scratch:
+    os.chdir(scratch)
+    check(strip_count=100_000, machine_count=20)
+    check(strip_count=50, machine_count=200)
