@@ -5,14 +5,22 @@ The spec is a short brief. These are the guesses that the owner is most likely t
 
 - **Which equipment, when several would do?** The program hires the set of machines that costs least
   in rent and delivery, and paints each strip from the hired machine with the lowest daily rate that
-  can work there. It doesn't move a strip to a dearer machine to use up the end of a paid day.
+  can work there. It doesn't move a strip to a dearer machine to use up the end of a paid day, so
+  a crew could sometimes spend less. And where two hired machines have the same daily rate, their names
+  decide which gets a strip, so renaming one can change the total by a day's rent.
 - **How is equipment rented?** By the whole day, for the work on its own strips, as if the crew
   finished with one machine before it took the next. There are no weekly rates. Scaffolding is priced
   like any other machine, so putting it up and taking it down belong in its delivery.
 - **When is a sidewalk permit needed?** For all work on a strip above a sidewalk, even from a ladder or
   on foot. There's one application fee for a wall, and a fee for each day.
+- **Can the crew change machines in the middle of a day?** The working days and the permit assume so,
+  but each machine's days are rounded up separately. A day and a half each on a ladder and a lift gives
+  4 days of rent and a permit for 3. If a new machine means a new day, that permit is a day short.
 - **Do unpainted windows and doors cost anything else?** No. They're also left out of preparation,
   primer, coating, working time and the artist's fee.
+- **How long can the list of equipment be?** There's no limit, and the search for the cheapest set is
+  exact, so it can take a minute and gigabytes (README.md has the sizes). A limit, or settling for a
+  nearly cheapest set, would bound that.
 - **Which units?** Feet, square feet and dollars.
 
 ## Rules that must always hold
@@ -27,7 +35,6 @@ The spec is a short brief. These are the guesses that the owner is most likely t
 ## Other rules
 - Amounts are added up exactly, and rounded once for each item: money to the nearest cent, with a half
   going up, and cans and days up to a whole one.
-- Each machine's days are rounded up separately, so together they can exceed the working days.
 - Of two hired machines with the same daily rate, a strip goes to the one whose name sorts first.
 - If two sets of machines cost the same, either may be hired. Which one doesn't depend on how the wall
   is cut, or on the order of the strips or the equipment.
@@ -38,6 +45,7 @@ The spec is a short brief. These are the guesses that the owner is most likely t
 - Equipment has to reach a strip's full height, even if there's an unpainted window at the top.
 - A strip that's all unpainted needs no equipment and no permit.
 - Openings have no position. Each must be no wider or taller than its strip, and together they can't
-  exceed its area. Describe one that crosses two strips as a part in each.
+  exceed its area. So two 6 by 6 windows are accepted in a 10 by 10 strip, though they'd overlap.
+  Describe one that crosses two strips as a part in each.
 - An unknown or repeated field in a file is refused, and so is a wall with no strips.
 - If any wall is refused, no budget is printed.

@@ -120,7 +120,8 @@ NOTES.md says how equipment is chosen and how amounts are rounded.
   days or any item other than rent and delivery.
 
 The proofs take the standard library's claims as given, such as that a sort sorts. They start at a
-`Wall` and `Rates`, and stop at the `Budget`.
+`Wall` and `Rates`, and stop at the `Budget`. The claims are in src/budget.stet, on the function that
+`mural.estimate` hands its arguments to.
 
 **Only tested,** on examples and on generated walls and rates:
 - The cheapest set of machines is hired, each strip goes to the hired one with the lowest daily rate,
@@ -132,10 +133,12 @@ The proofs take the standard library's claims as given, such as that a sort sort
 - The order of the equipment in the rates doesn't matter.
 - The printed text shows each strip and each item as the budget has them.
 
-Reading the files, the wording of refusals, the exit codes, the table that compares walls and the JSON
-are tested by examples. The ranges of the numbers in a file, and overflow beyond the ordinary sizes,
-are **checked at run time**.
+Reading the files, the wording of refusals, the exit codes, the table that compares walls, the JSON
+and calling the library from another project are tested by examples. The ranges of the numbers in a
+file, and overflow beyond the ordinary sizes, are **checked at run time**.
 
 A million strips with 15 machines take under two seconds, and 30 strips with 200 machines take under
 a tenth of one. The search for equipment grows quickly when both are large: 1,000 strips of different
-heights with 100 unlike machines took from 14 to 46 seconds, and up to 6 GB.
+heights with 100 unlike machines took from 14 to 46 seconds, and up to 6 GB, and 100 strips
+with 200 took 8 seconds. It's much quicker when the machines come in a few families that stand on the
+same grounds, as in a rental catalog: 300 strips with 300 of those took under a second.
