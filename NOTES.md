@@ -1,27 +1,7 @@
 # Notes
 
 ## Open questions about the spec
-The spec is a short brief. These are the guesses that the owner is most likely to want changed.
-
-- **Which equipment, when several would do?** The program hires the set of machines that costs least
-  in rent and delivery, and paints each strip from the hired machine with the lowest daily rate that
-  can work there. It doesn't move a strip to a dearer machine to use up the end of a paid day, so
-  a crew could sometimes spend less. And where two hired machines have the same daily rate, their names
-  decide which gets a strip, so renaming one can change the total by a day's rent.
-- **How is equipment rented?** By the whole day, for the work on its own strips, as if the crew
-  finished with one machine before it took the next. There are no weekly rates. Scaffolding is priced
-  like any other machine, so putting it up and taking it down belong in its delivery.
-- **When is a sidewalk permit needed?** For all work on a strip above a sidewalk, even from a ladder or
-  on foot. There's one application fee for a wall, and a fee for each day.
-- **Can the crew change machines in the middle of a day?** The working days and the permit assume so,
-  but each machine's days are rounded up separately. A day and a half each on a ladder and a lift gives
-  4 days of rent and a permit for 3. If a new machine means a new day, that permit is a day short.
-- **Do unpainted windows and doors cost anything else?** No. They're also left out of preparation,
-  primer, coating, working time and the artist's fee.
-- **How long can the list of equipment be?** There's no limit, and the search for the cheapest set is
-  exact, so it can take a minute and gigabytes (README.md has the sizes). A limit, or settling for a
-  nearly cheapest set, would bound that.
-- **Which units?** Feet, square feet and dollars.
+None. The owner has settled the earlier ones, and the answers are among the rules below.
 
 ## Rules that must always hold
 1. Nobody is sent up equipment that can't reach the top of the strip or can't stand on its ground. If
@@ -31,15 +11,38 @@ The spec is a short brief. These are the guesses that the owner is most likely t
 4. A window or a door that's marked as unpainted adds no paint cost.
 5. The total is the sum of the items, to the cent.
 6. Budgets are comparable: the same wall costs the same, however it's cut into strips.
+7. Every machine is booked for at least its working days, and no mix of its rates covers them for less.
+8. Giving a machine a weekly or monthly rate that it lacked never raises a total, and renaming a
+   machine never changes one.
 
 ## Other rules
 - Amounts are added up exactly, and rounded once for each item: money to the nearest cent, with a half
   going up, and cans and days up to a whole one.
-- Of two hired machines with the same daily rate, a strip goes to the one whose name sorts first.
-- If two sets of machines cost the same, either may be hired. Which one doesn't depend on how the wall
-  is cut, or on the order of the strips or the equipment.
-- A wall is refused as too large if the cost of any set of machines that's tried would overflow, even
-  one that wouldn't be hired. That takes a price far beyond any real one.
+- A machine's working days are those of the work on its own strips, rounded up for each machine.
+- Its rent is the cheapest mix of whole months, weeks and days that covers them, even if it covers more.
+  Of mixes that cost the same, it's the one that covers the fewest days, then the one with the most
+  months, then the most weeks. Booking extra days changes neither the working days nor the permit.
+- A machine with no weekly or monthly rate can't be booked for that period. A rate of 0 is a real price.
+- A machine that's used pays its setup price on the square feet painted from it, on top of delivery.
+  That's rounded once for each machine. The budget shows a setup just when its price is above 0, even
+  if it comes to $0.00.
+- A rental that's booked only by the day reads like `14 days`. Any other reads like
+  `27 days as 1 month + 1 week + 2 days`, leaving out periods with none.
+- Machines are chosen by ranking them all, with each strip that needs one going to the first that
+  reaches it and stands on its ground. The ranking is the one that costs least in rent, delivery and
+  setup together.
+- If several rankings cost the same, any may be used. Which one doesn't depend on how the wall is cut,
+  or on the order of the strips or the equipment.
+- The search is exact, and there's no limit on the equipment. Thirty strips with 200 machines take
+  under a second, and far larger searches may be slow.
+- A wall may be refused as too large if any cost that's tried would overflow, even for a machine or a
+  period that wouldn't be booked. That takes a price far beyond any real one.
+- A permit is needed for all work on a strip above a sidewalk, even from a ladder or on foot. There's
+  one application fee for a wall, and a fee for each day.
+- The crew may change machines at midday. So a day and a half each on a ladder and a lift is 2 working
+  days for each machine, and 3 for the wall and its permit.
+- Unpainted windows and doors cost nothing. They're left out of preparation, primer, coating, working
+  time, setup and the artist's fee.
 - Paint is counted as one product, and not by color.
 - The artist's fee pays for the painting and coating. Other labor belongs in the cost of preparation.
 - Equipment has to reach a strip's full height, even if there's an unpainted window at the top.
