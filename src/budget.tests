@@ -117,7 +117,7 @@ test "equipment only stands on its own kinds of ground" {
   }
 }
 
-test "of two hired machines with the same daily rate, a strip goes to the first by name" {
+test "a tie between two hired machines doesn't depend on the cuts, or the order of the strips" {
   // Each is the only one that stands on some strip's ground, and both stand on pavement.
   (on_soil, on_slope) = each(("a", "b"), ("b", "a"))
   ladder = round_rates().equipment["ladder"]
@@ -130,9 +130,18 @@ test "of two hired machines with the same daily rate, a strip goes to the first 
     delivery: 30,
   }
 
+  prices = Rates { ..round_rates(), equipment }
   strips: Strips = [brick_strip(8, 10, :soil), brick_strip(8, 10, :slope), brick_strip(8, 10)]
-  budget = estimate(Wall { name: "Wall", strips }, Rates { ..round_rates(), equipment })
-  expect access_in(budget) == [:machine(on_soil), :machine(on_slope), :machine("a")]
+  budget = estimate(Wall { name: "Wall", strips }, prices)
+  expect access_in(budget) == [:machine(on_soil), :machine(on_slope), :machine(on_slope)]
+
+  at = each(0..3)
+  half = Strip { ..strips[at], width: 4 }
+  var pieces = strips
+  pieces[at] = half
+  pieces.push(half)
+  pieces.reverse()
+  expect estimate(Wall { name: "Wall", strips: pieces }, prices).items == budget.items
 }
 
 test "a strip with nothing to paint needs no equipment, however tall it is" {

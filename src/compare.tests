@@ -66,6 +66,19 @@ test "the order of the equipment in the rates changes nothing" (
   expect estimate(wall_from(strips), shuffled) == estimate(wall_from(strips), prices)
 }
 
+test "renaming the machines never changes the total" (
+  strips: StripSketches,
+  terms: RatesSketch,
+  seed: u64,
+) {
+  prices = rates_from(terms, has_crane: true)
+  var machines = prices.equipment.values(), rng = random.new(seed)
+  rng.shuffle(edit machines)
+  var renamed = Rates { ..prices, equipment: Map() }
+  for at, machine in machines { renamed.equipment["number {at}"] = machine }
+  expect estimate(wall_from(strips), renamed).total == estimate(wall_from(strips), prices).total
+}
+
 test "leaving one more opening unpainted never raises the total" (
   strips: StripSketches,
   which_strip: u8,

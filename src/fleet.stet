@@ -1,13 +1,14 @@
 // Chooses which machines to hire.
 //
-// The machine with the lowest daily rate isn't always the cheapest, since one that's needed anyway
-// can save another's delivery. So this compares whole fleets, in which each job goes to the machine
-// with the lowest daily rate that can do it.
+// The machines are ranked, each job goes to the first one that can do it, and this finds the
+// ranking that costs least. No price decides that alone, since a machine that's needed anyway can
+// save another's delivery, or do more work in days that are already paid for.
 //
-// It doesn't have to try every fleet. Machines are added from the lowest rate up, so each one takes
-// all the remaining jobs that it can do, and its cost is settled at once. On each kind of ground,
-// the jobs that are taken are always the lowest ones. Two fleets that have taken the same jobs face
-// the same choices from then on, so only the cheaper is kept.
+// It doesn't have to try every ranking. A fleet is the top of one, and grows by a machine at a
+// time. That machine takes all the remaining jobs that it can do, so its cost is settled at once.
+// On each kind of ground, the jobs that are taken are always the lowest ones. Two fleets that have
+// taken the same jobs face the same choices from then on, so only the cheaper is kept.
+import arrays
 import ./access { Job, can_any_do, can_do, is_fleet_for, rental_of, total_time }
 import ./ordinary { are_ordinary_rates, most_cents, most_machines, most_time }
 import ./rates { Machine, Rates }
@@ -28,12 +29,18 @@ type Queue { jobs: List<Job>, minutes_for: List<Minutes> }
     }
   }
 
-// How many jobs have been taken from each queue.
-type Progress = List<Int>
+// How many jobs have been taken from the queue for each kind of ground.
+type Progress = [Int; 5]
+
+// A machine that could be hired, and the jobs that it could take if it were ranked first.
+type Candidate { name: Text, machine: Machine, limits: Progress }
 
 type Fleet { machines: List<Text>, cost: Usd }
 
-// Returns the names of the machines to hire, with the lowest daily rate first.
+// The cheapest fleet that's known for each Progress, and which of them haven't been extended yet.
+type Search { fleets: Map<Progress, Fleet>, waiting: Heap<Progress> }
+
+// Returns the names of the machines to hire, in the order of their ranking.
 pub fn cheapest(jobs: [Job], rates: Rates) -> List<Text> {
   proved require every job in jobs { job.minutes >= 0 }
   proved require is_fleet_for(rates.equipment.keys(), jobs, rates)
@@ -44,42 +51,29 @@ pub fn cheapest(jobs: [Job], rates: Rates) -> List<Text> {
   claim if is_ordinary { succeeds }
 
   queues = queues_of(jobs, rates)
-  var fleets = Map<Progress, Fleet>()
-  fleets[List.filled(queues.size, 0)] = Fleet { machines: [], cost: 0 }
-  names = by_daily_rate(rates)
-  for at, name in names {
-    invariant are_sound(fleets, queues, rates)
-    invariant any taken, _ in fleets { exhausts(taken, names[..at], queues, rates) }
-    invariant if is_ordinary { cost_at_most(fleets, at) }
+  candidates = candidates_for(queues, rates)
+  finished: Progress = arrays.filled_by(at => queues[at].jobs.size)
+  var search = Search { fleets: Map(), waiting: Heap() }
+  search.keep([0; 5], Fleet { machines: [], cost: 0 })
+  loop {
+    taken = search.waiting.pop(is_earlier) else panic("every job has a machine that can do it")
+    if taken == finished { return search.fleets[taken].machines }
 
-    add_fleets_with(name, edit fleets, queues, rates)
+    search.extend(taken, candidates, queues, rates)
   }
-
-  finished: Progress = queues.map(queue => queue.jobs.size)
-  prove every queue in queues {
-    every job in queue.jobs { can_any_do(names, job, rates) }
-  }
-
-  prove every taken, _ in fleets {
-    if exhausts(taken, names, queues, rates) { taken == finished }
-  } by {
-    prove every at, queue in queues { taken[at] == queue.jobs.size } by {
-      if queue.jobs.size > 0 {
-        prove can_any_do(names, queue.jobs[queue.jobs.size - 1], rates)
-      }
-    }
-  }
-
-  best = fleets.get(finished) else panic("every job has a machine that can do it")
-  best.machines
 }
 
-// Ties go by name, so that the order of the equipment in the rates doesn't matter.
-fn by_daily_rate(rates: Rates) -> List<Text> {
-  claim result.size == rates.equipment.size
-  claim every name: Text { result.has(name) == rates.equipment.has(name) }
+// Adding a machine only moves a fleet later in this order, so by a fleet's turn, every way of
+// taking its jobs has been tried. The order also settles ties, so it mustn't depend on how the wall
+// is cut, as an order by the total number of jobs would.
+fn is_earlier(a: Progress, b: Progress) -> Bool { a < b }
 
-  rates.equipment.keys().sorted_by(name => (rates.equipment[name].daily_rate, name[..]))
+// They're sorted by name, so that a tie doesn't depend on the order of the equipment in the rates.
+fn candidates_for(queues: [Queue], rates: Rates) -> List<Candidate> {
+  rates.equipment.keys().sorted().map(name => {
+    machine = rates.equipment[name]
+    Candidate { name, machine, limits: arrays.filled_by(at => queues[at].count_within(machine)) }
+  })
 }
 
 fn queues_of(jobs: [Job], rates: Rates) -> List<Queue> {
@@ -133,55 +127,30 @@ fn Queue.count_within(self, machine: Machine) -> Int {
   @jobs.partition_point(job => can_do(machine, job))
 }
 
-// Tries adding one machine to each fleet that has been found so far.
-fn add_fleets_with(name: Str, edit fleets: Map<Progress, Fleet>, queues: [Queue], rates: Rates) {
-  proved require rates.equipment.has(name) and are_sound(fleets, queues, rates)
-  claim never panics
-  claim if succeeds { are_sound(fleets, queues, rates) }
-  claim if succeeds {
-    every before, _ in old fleets {
-      any after, _ in fleets { is_step(before, after, rates.equipment[name], queues) }
-    }
-  }
-
-  spec is_ordinary = are_ordinary_rates(rates) and are_short(queues)
-  claim every tried in 0..most_machines {
-    if is_ordinary and cost_at_most(old fleets, tried) {
-      succeeds and cost_at_most(fleets, tried + 1)
-    }
-  }
-
-  machine = rates.equipment[name]
-  limits = queues.map(queue => queue.count_within(machine))
-  found = fleets.keys()
-  for done, before in found {
-    invariant are_sound(fleets, queues, rates)
-    invariant every taken in found {
-      fleets.has(taken) and fleets[taken].cost <= (old fleets)[taken].cost
-    }
-
-    invariant every tried in 0..most_machines {
-      if is_ordinary and cost_at_most(old fleets, tried) { cost_at_most(fleets, tried + 1) }
-    }
-
-    invariant every taken in found[..done] {
-      any after, _ in fleets { is_step(taken, after, machine, queues) }
-    }
-
-    after: Progress = List.filled_by(queues.size, at => max(before[at], limits[at]))
-    prove is_step(before, after, machine, queues)
-    prove can_take(fleets[before].machines + [name], after, queues, rates)
+// Tries each machine as the next one in the fleet that has got this far.
+fn Search.extend(
+  edit self,
+  before: Progress,
+  candidates: [Candidate],
+  queues: [Queue],
+  rates: Rates,
+) {
+  fleet = @fleets[before]
+  for next in candidates {
+    after: Progress = arrays.filled_by(at => max(before[at], next.limits[at]))
     if after == before { continue }
 
     var minutes: Minutes = 0
     for at, queue in queues {
-      invariant if is_ordinary { 0 <= minutes.units <= at * most_time }
-
       minutes = plus(minutes, queue.minutes_for[after[at]] - queue.minutes_for[before[at]])
     }
 
-    cost = plus(fleets[before].cost, rental_of(machine, minutes, rates).cost())
-    if fleets.get(after) is some(known) and known.cost <= cost { continue }
-    fleets[after] = Fleet { machines: fleets[before].machines + [name], cost }
+    cost = plus(fleet.cost, rental_of(next.machine, minutes, rates).cost())
+    if @fleets.get(after) is some(known) and known.cost <= cost { continue }
+    @keep(after, Fleet { machines: fleet.machines + [next.name], cost })
   }
+}
+
+fn Search.keep(edit self, taken: Progress, take fleet: Fleet) {
+  if @fleets.put(taken, fleet) is none { @waiting.push(taken, is_earlier) }
 }

@@ -19,6 +19,16 @@ test "a second machine is hired when it saves more than its delivery" {
   expect cheapest([job_of(30, days: 1), job_of(10, days: 1)], round_rates()) == ["ladder", "lift"]
 }
 
+test "a dearer machine ranks first if a job fits in a day that it's paid for anyway" {
+  half_day: Minutes = 240
+  jobs = [
+    job_of(20, days: 1, ground: :slope),
+    Job { ..job_of(30, days: 1), minutes: half_day },
+    Job { ..job_of(20, days: 1), minutes: half_day },
+  ]
+  expect cheapest(jobs, round_rates()) == ["lift", "tower"]
+}
+
 test "nothing is hired for work on foot" {
   expect cheapest([job_of(6, days: 9)], round_rates()).is_empty()
 }

@@ -1,5 +1,5 @@
 // Compares `estimate` with a slow, plain model on generated walls. The model is written from
-// the rules, works in plain integers, and tries every set of machines.
+// the rules, works in plain integers, and tries every ranking of the machines.
 import ./access { Access, Assignment, Job, Rental }
 import ./budget { Budget, Items, estimate }
 import ./permit { Permit }
@@ -29,18 +29,15 @@ fn days_for(strips: [Strip], rates: Rates) -> Int {
   (time * 100).ceil_div(rates.hours_per_day.units * 60 * 1_000_000)
 }
 
-// Returns none if the strip needs a machine, and none of those that are hired will do.
-fn access_with(hired: [Text], strip: Strip, rates: Rates) -> Access? {
+// Returns none if the strip needs a machine, and none of those that are ranked will do.
+fn access_with(ranking: [Text], strip: Strip, rates: Rates) -> Access? {
   if area(strip) == 0 { return :nothing_to_paint }
   if strip.height <= rates.reach_on_foot { return :on_foot }
 
-  able = hired.sorted().filter(name => {
+  :machine(try ranking.first_where(name => {
     machine = rates.equipment[name]
     machine.reach >= strip.height and machine.stands_on.has(strip.ground)
-  })
-
-  lowest_rate = try able.map(name => rates.equipment[name].daily_rate).min()
-  :machine(try able.first_where(name => rates.equipment[name].daily_rate == lowest_rate))
+  }))
 }
 
 data Plan { access: List<Access>, rentals: Map<Text, Rental> }
@@ -50,10 +47,10 @@ fn Plan.cents(self) -> Int {
 }
 
 // Returns none if these machines leave a strip out of reach.
-fn plan_with(hired: [Text], strips: [Strip], rates: Rates) -> Plan? {
+fn plan_with(ranking: [Text], strips: [Strip], rates: Rates) -> Plan? {
   var access = List<Access>(), shares = Map<Text, List<Strip>>()
   for strip in strips {
-    chosen = try access_with(hired, strip, rates)
+    chosen = try access_with(ranking, strip, rates)
     if chosen is :machine(name) { shares.get_or_insert(name, []).push(strip) }
     access.push(chosen)
   }
@@ -69,15 +66,20 @@ fn plan_with(hired: [Text], strips: [Strip], rates: Rates) -> Plan? {
   Plan { access, rentals }
 }
 
-fn every_set_of(names: [Text]) -> List<List<Text>> {
-  var sets: List<List<Text>> = [[]]
-  for name in names { sets += sets.map(set => set + [name]) }
-  sets
+// The plans of all the rankings that start with these machines. One that would get no strip if it
+// came next would get none later, so it's left out.
+fn plans_from(top: [Text], strips: [Strip], rates: Rates) -> List<Plan> {
+  if plan_with(top, strips, rates) is some(plan) { return [plan] }
+
+  left = strips.filter(strip => access_with(top, strip, rates) is none)
+  rates.equipment.keys()
+    .filter(next => left.any(strip => access_with([next], strip, rates) is not none))
+    .flat_map(next => plans_from(top + [next], strips, rates))
 }
 
 // There are several if they cost the same, and the rules allow any of them.
 fn cheapest_plans(strips: [Strip], rates: Rates) -> List<Plan> {
-  plans = every_set_of(rates.equipment.keys()).filter_map(set => plan_with(set, strips, rates))
+  plans = plans_from([], strips, rates)
   least = plans.map(plan => plan.cents()).min()
   plans.filter(plan => plan.cents() == least)
 }

@@ -51,6 +51,24 @@ test "--json gives the same budgets to other programs" with scenarios {
   })
 }
 
+test "a strip goes to a dearer machine that has time left in its day" with scenarios {
+  wall = """
+    \{"name": "Steps", "strips": [
+      \{"width": 10, "height": 10, "surface": "concrete", "detail": "simple", "ground": "slope"},
+      \{"width": 1, "height": 45, "surface": "concrete", "detail": "simple", "ground": "pavement"},
+      \{"width": 2, "height": 20, "surface": "concrete", "detail": "simple", "ground": "pavement"}
+    ]}
+    """
+  with_files(sample_rates, wall, () => {
+    [budget] = json.decode<List<Budget>>(run_command("--json rates wall").stdout)
+      else panic("one wall has one budget")
+    expect budget.strips.map(strip => strip.access)
+      == [:machine("frame scaffold"), :machine("boom lift"), :machine("boom lift")]
+    expect budget.items.rentals.values().map(rental => rental.days) == [1, 1]
+    expect budget.total == 5885
+  })
+}
+
 test "nothing is printed if a later wall is refused" with scenarios {
   with_files(sample_rates, `{"name": "Gap", "strips": []}`, () => {
     expect run_command("rates underpass wall")
