@@ -5,6 +5,7 @@
 pub module
 
 import ./src/access
+import ./src/booking
 import ./src/budget
 import ./src/permit
 import ./src/rates
@@ -43,6 +44,7 @@ pub type Budget = budget.Budget
 pub type Items = budget.Items
 pub type Purchase = supplies.Purchase
 pub type Rental = access.Rental
+pub type Booking = booking.Booking
 pub type Permit = permit.Permit
 pub type Assignment = access.Assignment
 pub type Job = access.Job
@@ -73,4 +75,5 @@ pub type Texture = rates.Texture
 pub type Reach = rates.Reach
 pub type CanSize = rates.CanSize
 pub type WorkingDay = rates.WorkingDay
+pub type WorkingWeek = rates.WorkingWeek
 pub type Percent = rates.Percent

@@ -1,8 +1,9 @@
 // How the crew gets to each strip, and what the equipment costs.
+import ./booking { Booking, book, cents_for, rent_for }
 import ./ordinary { are_ordinary_rates, is_ordinary_machine, most_cents, most_time }
 import ./rates { Machine, MachineKind, Rates }
 import ./supplies { are_days_for, whole_days }
-import ./units { Length, Minutes, SquareFeet, Usd, plus, times }
+import ./units { Length, Minutes, SquareFeet, Usd, plus }
 import ./wall { Ground, Problem, Strip, area_to_paint }
 import ./work { time_needed }
 
@@ -19,7 +20,13 @@ pub data Job {
 
 pub data Assignment { job: Job, access: Access }
 
-pub data Rental { kind: MachineKind, days: Int, rent: Usd, delivery: Usd }
+pub data Rental {
+  kind: MachineKind,
+  days: Int,        // its working days
+  booked: Booking,  // which may cover more
+  rent: Usd,
+  delivery: Usd,
+}
 
 pub fn can_do(machine: Machine, job: Job) -> Bool {
   job.height <= machine.reach and machine.stands_on.has(job.ground)
@@ -124,7 +131,7 @@ spec fn is_used(name: Text, strips: [Assignment]) -> Bool {
 spec fn is_at_listed_prices(rental: Rental, machine: Machine) -> Bool {
   rental.kind == machine.kind
     and rental.delivery == machine.delivery
-    and rental.rent.units == rental.days * machine.daily_rate.units
+    and rental.rent.units == cents_for(rental.booked, machine)
 }
 
 // There's a rental for just the machines that are used, and each pays for one delivery.
@@ -219,10 +226,12 @@ pub fn rental_of(machine: Machine, work: Minutes, rates: Rates) -> Rental {
   }
 
   days = whole_days(work, rates.hours_per_day)
+  booked = book(days, machine, rates.days_per_week)
   Rental {
     kind: machine.kind,
     days,
-    rent: times(machine.daily_rate, days),
+    booked,
+    rent: rent_for(booked, machine),
     delivery: machine.delivery,
   }
 }

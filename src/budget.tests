@@ -1,4 +1,5 @@
 import ./access { Access }
+import ./booking { Booking }
 import ./rates { Detail, Machine, PermitFees, Product, Surface }
 import ./samples { brick_strip, round_rates }
 import ./wall { Opening, Strip, StripError, Strips }
@@ -154,9 +155,22 @@ test "a strip with nothing to paint needs no equipment, however tall it is" {
 test "strips that share a machine share its delivery and its days" {
   // Each of the tall strips takes a day and a half.
   budget = priced([brick_strip(4, 30), brick_strip(10, 5), brick_strip(4, 30)])
-  expect budget.items.rentals
-    == Map.of_pairs([("lift", Rental { kind: :lift, days: 3, rent: 600, delivery: 150 })])
+  expect budget.items.rentals == Map.of_pairs([
+    (
+      "lift",
+      Rental { kind: :lift, days: 3, booked: Booking { days: 3 }, rent: 600, delivery: 150 },
+    ),
+  ])
   expect budget.subtotal == 290 + 60 + 200 + 160 + 600 + 150 + 2900
+}
+
+test "booking extra days changes neither the working days nor the permit" {
+  var prices = round_rates()
+  prices.equipment["lift"].weekly_rate = 450
+  budget = estimate(Wall { name: "Wall", strips: [brick_strip(8, 30, :sidewalk)] }, prices)
+  expect budget.items.rentals["lift"]
+    == Rental { kind: :lift, days: 3, booked: Booking { weeks: 1 }, rent: 450, delivery: 150 }
+  expect budget.working_days == 3 and budget.items.permit == Permit { days: 3, cost: 175 }
 }
 
 test "one permit covers the days spent on the sidewalk, and no others" {

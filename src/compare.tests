@@ -3,7 +3,7 @@ import random
 import ./budget { Budget, estimate }
 import ./rates { Rates }
 import ./samples { brick_strip, round_rates }
-import ./sketches { RatesSketch, StripSketch, StripSketches, rates_from, wall_from }
+import ./sketches { PeriodSketch, RatesSketch, StripSketch, StripSketches, rates_from, wall_from }
 import ./wall { Opening, Strip, Wall }
 
 // A cut is placed by a number of hundredths of a foot, which wraps around if it's past the end.
@@ -77,6 +77,28 @@ test "renaming the machines never changes the total" (
   var renamed = Rates { ..prices, equipment: Map() }
   for at, machine in machines { renamed.equipment["number {at}"] = machine }
   expect estimate(wall_from(strips), renamed).total == estimate(wall_from(strips), prices).total
+}
+
+test "giving a machine a weekly or monthly rate that it lacked never raises the total" (
+  strips: StripSketches,
+  terms: RatesSketch,
+  offer: PeriodSketch,
+  is_weekly: Bool,
+) {
+  prices = rates_from(terms, has_crane: true)
+  mural = wall_from(strips)
+  for name, machine in prices.equipment {
+    var before = copy prices, after = copy prices
+    if is_weekly {
+      before.equipment[name].weekly_rate = none
+      after.equipment[name].weekly_rate = offer.rate(machine.daily_rate)
+    } else {
+      before.equipment[name].monthly_rate = none
+      after.equipment[name].monthly_rate = offer.rate(machine.daily_rate)
+    }
+
+    expect estimate(mural, after).total <= estimate(mural, before).total
+  }
 }
 
 test "leaving one more opening unpainted never raises the total" (

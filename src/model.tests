@@ -1,12 +1,14 @@
 // Compares `estimate` with a slow, plain model on generated walls. The model is written from
 // the rules, works in plain integers, and tries every ranking of the machines.
 import ./access { Access, Assignment, Job, Rental }
+import ./booking { Booking, book }
 import ./budget { Budget, Items, estimate }
 import ./permit { Permit }
-import ./rates { Detail, Machine, Product, Rates, Surface }
+import ./rates { Detail, Machine, Product, Rates, Surface, WorkingWeek }
+import ./samples { round_rates }
 import ./sketches { RatesSketch, StripSketches, rates_from, wall_from }
 import ./supplies { Purchase }
-import ./units { Minutes, SquareFeet, TooLarge, Usd }
+import ./units { Minutes, Price, SquareFeet, TooLarge, Usd }
 import ./wall { Problem, Strip, StripError, Strips, Wall }
 
 // In ten-thousandths of a square foot.
@@ -40,6 +42,31 @@ fn access_with(ranking: [Text], strip: Strip, rates: Rates) -> Access? {
   }))
 }
 
+// Tries every count of months and of weeks until the work is covered, with days for the rest.
+// Returns the best mix, and its rent in cents.
+fn best_mix(working_days: Int, machine: Machine, week: Int) -> (Booking, Int) {
+  var best = (Booking { days: working_days }, working_days * machine.daily_rate.units)
+  var best_rank = (best.1, working_days, 0, 0)
+  most_months = if machine.monthly_rate is none { 0 } else { working_days.ceil_div(4 * week) }
+  for months in 0..=most_months {
+    left = max(working_days - months * 4 * week, 0)
+    most_weeks = if machine.weekly_rate is none { 0 } else { left.ceil_div(week) }
+    for weeks in 0..=most_weeks {
+      days = max(left - weeks * week, 0)
+      cents = months * (machine.monthly_rate?.units else 0)
+        + weeks * (machine.weekly_rate?.units else 0)
+        + days * machine.daily_rate.units
+      rank = (cents, (months * 4 + weeks) * week + days, -months, -weeks)
+      if rank < best_rank {
+        best = (Booking { months, weeks, days }, cents)
+        best_rank = rank
+      }
+    }
+  }
+
+  best
+}
+
 data Plan { access: List<Access>, rentals: Map<Text, Rental> }
 
 fn Plan.cents(self) -> Int {
@@ -59,8 +86,14 @@ fn plan_with(ranking: [Text], strips: [Strip], rates: Rates) -> Plan? {
   for name, share in shares {
     machine = rates.equipment[name]
     days = days_for(share, rates)
-    rent = Usd.units(days * machine.daily_rate.units)
-    rentals[name] = Rental { kind: machine.kind, days, rent, delivery: machine.delivery }
+    (booked, cents) = best_mix(days, machine, rates.days_per_week)
+    rentals[name] = Rental {
+      kind: machine.kind,
+      days,
+      booked,
+      rent: Usd.units(cents),
+      delivery: machine.delivery,
+    }
   }
 
   Plan { access, rentals }
@@ -186,6 +219,21 @@ test "every item and every strip's machine match the model" (
   has_crane: Bool,
 ) {
   expect_as_modeled(wall_from(strips), rates_from(terms, has_crane))
+}
+
+// A price of -1 stands for none. These reach every tie between days, weeks and months.
+test "every booking at small prices matches the model" {
+  week: WorkingWeek = each(1, 2, 5, 7)
+  var machine = Machine { ..round_rates().equipment["lift"], daily_rate: Usd(each(0..=2)) }
+  for weekly in -1..=2 * week + 1 {
+    machine.weekly_rate = Price.of(Usd(weekly))
+    for monthly in -1..=8 * week + 1 {
+      machine.monthly_rate = Price.of(Usd(monthly))
+      for days in 0..=9 * week {
+        expect book(days, machine, week) == best_mix(days, machine, week).0
+      }
+    }
+  }
 }
 
 // The strip is given rates and a machine, so that only its size or its openings can be refused.

@@ -11,6 +11,7 @@ pub type Texture = Factor where it > 0, "must be more than 0"
 pub type Reach = Feet where it >= 0, "can't be negative"
 pub type CanSize = Int where it >= 1, "must be at least 1"
 pub type WorkingDay = Factor where 0 < it <= 24, "must be more than 0 and at most 24"
+pub type WorkingWeek = Int where 1 <= it <= 7, "must be a whole number from 1 to 7"
 pub type Percent = Factor where it >= 0, "can't be negative"
 
 pub data Surface {
@@ -35,6 +36,8 @@ pub data Machine {
   reach: Length,  // the highest point that can be painted from it
   stands_on: List<Ground>,
   daily_rate: Price,
+  weekly_rate: Price? = none,  // Without a rate, it can't be booked for that period.
+  monthly_rate: Price? = none,
   delivery: Price,  // there and back, including setting up
 }
 
@@ -52,6 +55,7 @@ pub data Rates {
   reach_on_foot: Reach,  // Strips up to this height need no equipment.
   sidewalk_permit: PermitFees,
   hours_per_day: WorkingDay,
+  days_per_week: WorkingWeek = 5,  // the working days that a rented week covers
   contingency_percent: Percent,
 }
 

@@ -1,7 +1,7 @@
 // Writes a budget as text for people to read.
 import printf
 import unicode
-import ./access { Access }
+import ./access { Access, Rental }
 import ./budget { Budget }
 import ./supplies { Purchase }
 import ./units { Usd, amount }
@@ -69,7 +69,7 @@ fn item_table(budget: Budget) -> Text {
     purchase_row("Protective coating", items.coating),
   ]
   for name, rental in items.rentals {
-    rows.push(row("Rental: {name} ({rental.kind.name})", day_count(rental.days), rental.rent))
+    rows.push(row("Rental: {name} ({rental.kind.name})", rental_period(rental), rental.rent))
     rows.push(row("Delivery: {name}", "", rental.delivery))
   }
 
@@ -88,6 +88,18 @@ fn row(item: Str, quantity: Str, cost: Usd) -> List<Text> { [item, quantity, dol
 
 fn purchase_row(item: Str, purchase: Purchase) -> List<Text> {
   row(item, purchase.cans.with_noun("can", "cans"), purchase.cost)
+}
+
+// Reads like "14 days", or like "27 days as 1 month + 1 week + 2 days".
+fn rental_period(rental: Rental) -> Text {
+  booked = rental.booked
+  if booked.months == 0 and booked.weeks == 0 { return day_count(rental.days) }
+
+  var periods = List<Text>()
+  if booked.months > 0 { periods.push(booked.months.with_noun("month", "months")) }
+  if booked.weeks > 0 { periods.push(booked.weeks.with_noun("week", "weeks")) }
+  if booked.days > 0 { periods.push(day_count(booked.days)) }
+  "{day_count(rental.days)} as {periods.join(" + ")}"
 }
 
 fn day_count(days: Int) -> Text { days.with_noun("day", "days") }

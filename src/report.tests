@@ -1,4 +1,5 @@
 // The proofs stop at the Budget, so these read the printed text back and compare it with that.
+import ./booking { Booking }
 import ./budget { estimate }
 import ./samples { brick_strip, round_rates }
 import ./sketches { RatesSketch, StripSketches, rates_from, wall_from }
@@ -75,6 +76,21 @@ test "each strip is printed with its own size and access" (
       :machine(name) => cells[5] == name
     }
   }
+}
+
+fn period(days: Int, booked: Booking) -> Text {
+  rental_period(Rental { kind: :lift, days, booked, rent: 0, delivery: 0 })
+}
+
+test period {
+  1, Booking { days: 1 }                       => "1 day"
+  14, Booking { days: 14 }                     => "14 days"
+  1, Booking { weeks: 1 }                      => "1 day as 1 week"
+  6, Booking { weeks: 1, days: 1 }             => "6 days as 1 week + 1 day"
+  14, Booking { months: 1 }                    => "14 days as 1 month"
+  25, Booking { months: 1, days: 5 }           => "25 days as 1 month + 5 days"
+  27, Booking { months: 1, weeks: 1, days: 2 } => "27 days as 1 month + 1 week + 2 days"
+  20_008, Booking { months: 1000, weeks: 2 }   => "20,008 days as 1,000 months + 2 weeks"
 }
 
 test "a wall with nothing to paint has no price per square foot" {

@@ -1,8 +1,8 @@
 // Walls and rates for generated tests. Each is built from a sketch, whose types only allow sizes
 // that could be real, and which has few choices wherever a tie or a boundary matters.
-import ./rates { Detail, Machine, MachineKind, PermitFees, Rates, Surface }
+import ./rates { Detail, Machine, MachineKind, PermitFees, Rates, Surface, WorkingWeek }
 import ./samples { round_rates }
-import ./units { Factor, Feet, Usd }
+import ./units { Factor, Feet, Price, Usd }
 import ./wall { Ground, Opening, OpeningKind, Strip, Wall }
 
 // Heights and reaches come from the same few values, so that they're often equal.
@@ -80,12 +80,26 @@ fn PriceSketch.usd(self) -> Usd {
   }
 }
 
+// A week or a month often costs just what some days do, which makes ties between bookings.
+pub type PeriodSketch = not_offered | like_days(DayCount) | priced(PriceSketch)
+pub type DayCount = Int where 0 <= it <= 30
+
+pub fn PeriodSketch.rate(self, daily_rate: Price) -> Price? {
+  match self {
+    :not_offered => none
+    :like_days(days) => Usd.units(days * daily_rate.units)
+    :priced(price) => Usd.units(4 * price.usd().units)
+  }
+}
+
 pub data MachineSketch {
   initial: Few,  // so that the names aren't listed in order
   kind: MachineKind,
   level: Level,
   avoids: [Ground?; 2],
   daily_rate: PriceSketch,
+  weekly_rate: PeriodSketch,
+  monthly_rate: PeriodSketch,
   delivery: PriceSketch,
 }
 
@@ -98,6 +112,7 @@ pub data RatesSketch {
   stucco_primer_coats: FewOrNone,
   coating_coats: FewOrNone,
   day: QuarterHours,
+  week: WorkingWeek,
   application_fee: PriceSketch,
   daily_fee: PriceSketch,
   contingency: Cents,  // for each hundred dollars
@@ -115,6 +130,7 @@ pub fn rates_from(sketch: RatesSketch, has_crane: Bool) -> Rates {
       daily_fee: sketch.daily_fee.usd(),
     },
     hours_per_day: Factor.units(25 * sketch.day),
+    days_per_week: sketch.week,
     contingency_percent: Factor.units(sketch.contingency),
   }
 
@@ -137,6 +153,8 @@ pub fn rates_from(sketch: RatesSketch, has_crane: Bool) -> Rates {
       reach: height_at(machine.level),
       stands_on: Ground.all.filter(ground => not machine.avoids.has(ground)),
       daily_rate: machine.daily_rate.usd(),
+      weekly_rate: machine.weekly_rate.rate(machine.daily_rate.usd()),
+      monthly_rate: machine.monthly_rate.rate(machine.daily_rate.usd()),
       delivery: machine.delivery.usd(),
     }
   }

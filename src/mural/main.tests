@@ -114,6 +114,31 @@ test "rates that make no sense are refused" with scenarios {
       `"hours_per_day": 0`,
       `"hours_per_day": must be more than 0 and at most 24`,
     ),
+    (
+      `"hours_per_day"`,
+      `"days_per_week": 0, "hours_per_day"`,
+      `"days_per_week": must be a whole number from 1 to 7`,
+    ),
+    (
+      `"hours_per_day"`,
+      `"days_per_week": 8, "hours_per_day"`,
+      `"days_per_week": must be a whole number from 1 to 7`,
+    ),
+    (
+      `"hours_per_day"`,
+      `"days_per_week": 5.5, "hours_per_day"`,
+      `"days_per_week": must be a whole number`,
+    ),
+    (
+      `"reach": 32`,
+      `"reach": 32, "weekly_rate": -1`,
+      `"equipment.*.weekly_rate, line 19": can't be negative`,
+    ),
+    (
+      `"reach": 32`,
+      `"reach": 32, "monthly_rate": -1`,
+      `"equipment.*.monthly_rate, line 19": can't be negative`,
+    ),
     (`"boom lift"`, `"scissor lift"`, `"equipment.*, line 20": appears twice`),
   )
   with_files(sample_rates.replace(right, wrong), library, () => {
