@@ -45,6 +45,7 @@ pub type Items = budget.Items
 pub type Purchase = supplies.Purchase
 pub type Rental = access.Rental
 pub type Booking = booking.Booking
+pub type Setup = access.Setup
 pub type Permit = permit.Permit
 pub type Assignment = access.Assignment
 pub type Job = access.Job

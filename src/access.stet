@@ -3,7 +3,7 @@ import ./booking { Booking, book, cents_for, rent_for }
 import ./ordinary { are_ordinary_rates, is_ordinary_machine, most_cents, most_time }
 import ./rates { Machine, MachineKind, Rates }
 import ./supplies { are_days_for, whole_days }
-import ./units { Length, Minutes, SquareFeet, Usd, plus }
+import ./units { Length, Minutes, SquareFeet, Usd, over_area, plus, to_cents }
 import ./wall { Ground, Problem, Strip, area_to_paint }
 import ./work { time_needed }
 
@@ -20,12 +20,26 @@ pub data Job {
 
 pub data Assignment { job: Job, access: Access }
 
+// The work that's done from one machine.
+pub data Load { minutes: Minutes = 0, area: SquareFeet = 0 }
+
+pub data Setup { sq_ft: SquareFeet, cost: Usd }
+
 pub data Rental {
   kind: MachineKind,
   days: Int,        // its working days
   booked: Booking,  // which may cover more
   rent: Usd,
   delivery: Usd,
+  setup: Setup? = none,  // if the machine has a price for it
+}
+
+internal fn Load.with_job(self, job: Job) -> Load {
+  Load { minutes: plus(@minutes, job.minutes), area: plus(@area, job.painted_sq_ft) }
+}
+
+pub spec fn cents_charged(rental: Rental) -> Int {
+  rental.rent.units + rental.delivery.units + (rental.setup?.cost.units else 0)
 }
 
 pub fn can_do(machine: Machine, job: Job) -> Bool {
@@ -172,33 +186,32 @@ pub fn rentals_for(strips: [Assignment], rates: Rates) -> Map<Text, Rental> {
 
   spec is_ordinary = are_ordinary_rates(rates) and strips.sum(s => s.job.minutes.units) <= most_time
   claim if is_ordinary {
-    succeeds
-      and every _, rental in result { rental.rent.units + rental.delivery.units <= most_cents }
+    succeeds and every _, rental in result { cents_charged(rental) <= most_cents }
   }
 
   claim if succeeds { result.size <= rates.equipment.size }
 
-  var work_by_machine = Map<Text, Minutes>()
+  var work_by_machine = Map<Text, Load>()
   for at, strip in strips {
     invariant every name: Text { work_by_machine.has(name) == is_used(name, strips[..at]) }
     invariant every name: Text {
-      (work_by_machine.get(name)?.units else 0) == time_on(name, strips[..at])
+      (work_by_machine.get(name)?.minutes.units else 0) == time_on(name, strips[..at])
     }
 
-    invariant every _, minutes in work_by_machine {
-      0 < minutes.units <= strips[..at].sum(s => s.job.minutes.units)
+    invariant every _, load in work_by_machine {
+      0 < load.minutes.units <= strips[..at].sum(s => s.job.minutes.units)
     }
 
     prove strips[..at].sum(s => s.job.minutes.units) + strip.job.minutes.units
       <= strips.sum(s => s.job.minutes.units)
     if strip.access is :machine(name) {
-      edit minutes = work_by_machine.get_or_insert(name, 0)
-      minutes = plus(minutes, strip.job.minutes)
+      edit load = work_by_machine.get_or_insert(name, Load {})
+      load = load.with_job(strip.job)
     }
   }
 
   var rentals = Map<Text, Rental>()
-  for name, minutes in work_by_machine {
+  for name, load in work_by_machine {
     invariant every hired: Text {
       rentals.has(hired) == (work_by_machine.has(hired) and not _rest.has(hired))
     }
@@ -206,26 +219,29 @@ pub fn rentals_for(strips: [Assignment], rates: Rates) -> Map<Text, Rental> {
     invariant every hired, rental in rentals {
       rates.equipment.get(hired) is some(machine)
         and is_at_listed_prices(rental, machine)
-        and are_days_for(rental.days, work_by_machine[hired].units, rates.hours_per_day)
+        and are_days_for(rental.days, work_by_machine[hired].minutes.units, rates.hours_per_day)
     }
 
-    rentals[name] = rental_of(rates.equipment[name], minutes, rates)
+    rentals[name] = rental_of(rates.equipment[name], load, rates)
   }
 
   proof pigeonhole(rentals.keys(), name => name, rates.equipment.keys())
   rentals
 }
 
-pub fn rental_of(machine: Machine, work: Minutes, rates: Rates) -> Rental {
+pub fn rental_of(machine: Machine, load: Load, rates: Rates) -> Rental {
   claim if succeeds { is_at_listed_prices(result, machine) }
-  claim if succeeds { are_days_for(result.days, work.units, rates.hours_per_day) }
-  claim if 0 <= work.units <= 5 * most_time
-      and rates.hours_per_day >= 1
-      and is_ordinary_machine(machine) {
-    succeeds and 0 <= result.rent.units and result.rent.units + result.delivery.units <= most_cents
+  claim if succeeds {
+    are_days_for(result.days, load.minutes.units, rates.hours_per_day)
   }
 
-  days = whole_days(work, rates.hours_per_day)
+  claim if 0 <= load.minutes.units <= 5 * most_time
+      and rates.hours_per_day >= 1
+      and is_ordinary_machine(machine) {
+    succeeds and 0 <= result.rent.units and cents_charged(result) <= most_cents
+  }
+
+  days = whole_days(load.minutes, rates.hours_per_day)
   booked = book(days, machine, rates.days_per_week)
   Rental {
     kind: machine.kind,
@@ -233,7 +249,13 @@ pub fn rental_of(machine: Machine, work: Minutes, rates: Rates) -> Rental {
     booked,
     rent: rent_for(booked, machine),
     delivery: machine.delivery,
+    setup: setup_of(machine, load.area),
   }
 }
 
-internal fn Rental.cost(self) -> Usd { plus(@rent, @delivery) }
+fn setup_of(machine: Machine, area: SquareFeet) -> Setup? {
+  if machine.setup_per_sq_ft == 0 { return none }
+  Setup { sq_ft: area, cost: to_cents(over_area(machine.setup_per_sq_ft, area)) }
+}
+
+internal fn Rental.cost(self) -> Usd { plus(plus(@rent, @delivery), @setup?.cost else 0) }

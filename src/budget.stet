@@ -1,8 +1,8 @@
 // Prices a wall at the given rates. The claims on `estimate` are the library's guarantees.
 import json { Json }
 import ./access {
-  Assignment, Rental, assign, is_billed_once, is_job_for, is_rented_for_its_work, is_safe,
-  rentals_for,
+  Assignment, Rental, assign, cents_charged, is_billed_once, is_job_for, is_rented_for_its_work,
+  is_safe, rentals_for,
 }
 import ./fleet
 import ./ordinary { are_ordinary_rates, is_ordinary_wall, most_cents, most_machines }
@@ -43,7 +43,7 @@ spec fn cents_in(items: Items) -> Int {
     + items.primer.cost.units
     + items.paint.cost.units
     + items.coating.cost.units
-    + items.rentals.values().sum(rental => rental.rent.units + rental.delivery.units)
+    + items.rentals.values().sum(rental => cents_charged(rental))
     + (items.permit?.cost.units else 0)
     + items.artist_fee.units
 }
@@ -53,7 +53,9 @@ spec fn has_no_credit(items: Items) -> Bool {
     and items.primer.cost >= 0
     and items.paint.cost >= 0
     and items.coating.cost >= 0
-    and (every _, rental in items.rentals { rental.rent >= 0 and rental.delivery >= 0 })
+    and (every _, rental in items.rentals {
+      rental.rent >= 0 and rental.delivery >= 0 and (rental.setup?.cost else 0) >= 0
+    })
     and (items.permit?.cost else 0) >= 0
     and items.artist_fee >= 0
 }
@@ -224,12 +226,7 @@ pub fn estimate(wall: Wall, rates: Rates) -> Budget {
   prove if are_ordinary_rates(rates) and is_ordinary_wall(wall.strips) {
     cents_in(items) <= 2 * most_machines * most_cents
   } by {
-    sum_bounds(
-      items.rentals.values(),
-      rental => rental.rent.units + rental.delivery.units,
-      0,
-      most_cents,
-    )
+    sum_bounds(items.rentals.values(), rental => cents_charged(rental), 0, most_cents)
   }
 
   subtotal = items.subtotal()

@@ -1,4 +1,4 @@
-import ./access { Access }
+import ./access { Access, Setup }
 import ./booking { Booking }
 import ./rates { Detail, Machine, PermitFees, Product, Surface }
 import ./samples { brick_strip, round_rates }
@@ -171,6 +171,18 @@ test "booking extra days changes neither the working days nor the permit" {
   expect budget.items.rentals["lift"]
     == Rental { kind: :lift, days: 3, booked: Booking { weeks: 1 }, rent: 450, delivery: 150 }
   expect budget.working_days == 3 and budget.items.permit == Permit { days: 3, cost: 175 }
+}
+
+test "setup is paid on what's painted from the machine, and can send a strip to another" {
+  var prices = round_rates()
+  window = Opening { kind: :window, width: 4, height: 5, painted: false }
+  strips: Strips = [Strip { ..brick_strip(17, 20), openings: [window] }, brick_strip(10, 5)]
+  prices.equipment["tower"].setup_per_sq_ft = 0.46  // 947.20 against the lift's 950
+  rentals = estimate(Wall { name: "Wall", strips }, prices).items.rentals
+  expect rentals["tower"].setup == Setup { sq_ft: 320, cost: 147.20 }
+
+  prices.equipment["tower"].setup_per_sq_ft = 0.47
+  expect estimate(Wall { name: "Wall", strips }, prices).items.rentals.keys() == ["lift"]
 }
 
 test "one permit covers the days spent on the sidewalk, and no others" {

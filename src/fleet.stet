@@ -9,19 +9,22 @@
 // On each kind of ground, the jobs that are taken are always the lowest ones. Two fleets that have
 // taken the same jobs face the same choices from then on, so only the cheaper is kept.
 import arrays
-import ./access { Job, can_any_do, can_do, is_fleet_for, rental_of, total_time }
+import ./access { Job, Load, can_any_do, can_do, is_fleet_for, rental_of, total_time }
 import ./ordinary { are_ordinary_rates, most_cents, most_machines, most_time }
 import ./rates { Machine, Rates }
-import ./units { Minutes, Usd, plus }
+import ./units { Usd, plus }
 import ./wall { Ground }
 
 part proofs/fleet
 
-// The jobs on one kind of ground, lowest first. The first n of them take `minutes_for[n]`.
-type Queue { jobs: List<Job>, minutes_for: List<Minutes> }
-  claim @minutes_for.size == @jobs.size + 1 and every minutes in @minutes_for { minutes >= 0 }
-  claim every later, minutes in @minutes_for {
-    every at in 0..later { @minutes_for[at] <= minutes }
+// The jobs on one kind of ground, lowest first. The first n of them add up to `loads[n]`.
+type Queue { jobs: List<Job>, loads: List<Load> }
+  claim @loads.size == @jobs.size + 1
+    and every load in @loads { load.minutes >= 0 and load.area >= 0 }
+  claim every later, load in @loads {
+    every at in 0..later {
+      @loads[at].minutes <= load.minutes and @loads[at].area <= load.area
+    }
   }
   claim every later, job in @jobs {
     every at in 0..later {
@@ -103,21 +106,21 @@ fn queue_of(take jobs: List<Job>) -> Queue {
   proved require every job in jobs { job.minutes >= 0 and job.ground == jobs[0].ground }
   claim if succeeds { is_permutation(result.jobs, jobs) }
   claim if total_time(jobs) <= most_time {
-    succeeds and every minutes in result.minutes_for { minutes.units <= most_time }
+    succeeds and every load in result.loads { load.minutes.units <= most_time }
   }
 
   jobs.sort_by(job => job.height)
-  var minutes_for: List<Minutes> = [0]
+  var loads: List<Load> = [Load {}]
   prove total_time(jobs) == total_time(old jobs)
   for at, job in jobs {
-    invariant minutes_for.size == at + 1 and minutes_for[at].units == total_time(jobs[..at])
-    invariant every minutes in minutes_for { 0 <= minutes <= minutes_for[at] }
+    invariant loads.size == at + 1 and loads[at].minutes.units == total_time(jobs[..at])
+    invariant every load in loads { 0 <= load.minutes <= loads[at].minutes }
 
     prove total_time(jobs[..at]) + job.minutes.units <= total_time(jobs)
-    minutes_for.push(plus(minutes_for[at], job.minutes))
+    loads.push(loads[at].with_job(job))
   }
 
-  Queue { jobs, minutes_for }
+  Queue { jobs, loads }
 }
 
 fn Queue.count_within(self, machine: Machine) -> Int {
@@ -140,15 +143,23 @@ fn Search.extend(
     after: Progress = arrays.filled_by(at => max(before[at], next.limits[at]))
     if after == before { continue }
 
-    var minutes: Minutes = 0
-    for at, queue in queues {
-      minutes = plus(minutes, queue.minutes_for[after[at]] - queue.minutes_for[before[at]])
-    }
-
-    cost = plus(fleet.cost, rental_of(next.machine, minutes, rates).cost())
+    load = load_between(before, after, queues)
+    cost = plus(fleet.cost, rental_of(next.machine, load, rates).cost())
     if @fleets.get(after) is some(known) and known.cost <= cost { continue }
     @keep(after, Fleet { machines: fleet.machines + [next.name], cost })
   }
+}
+
+fn load_between(before: Progress, after: Progress, queues: [Queue]) -> Load {
+  var load = Load {}
+  for at, queue in queues {
+    from = queue.loads[before[at]]
+    to = queue.loads[after[at]]
+    load.minutes = plus(load.minutes, to.minutes - from.minutes)
+    load.area = plus(load.area, to.area - from.area)
+  }
+
+  load
 }
 
 fn Search.keep(edit self, taken: Progress, take fleet: Fleet) {

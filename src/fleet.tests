@@ -1,5 +1,5 @@
 import ./samples { round_rates }
-import ./units { Length }
+import ./units { Length, Minutes }
 
 fn job_of(height: Length, days: Int, ground: Ground = :pavement) -> Job {
   Job { width: 1, height, ground, painted_sq_ft: 1, minutes: Minutes(480 * days) }

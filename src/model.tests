@@ -1,6 +1,6 @@
 // Compares `estimate` with a slow, plain model on generated walls. The model is written from
 // the rules, works in plain integers, and tries every ranking of the machines.
-import ./access { Access, Assignment, Job, Rental }
+import ./access { Access, Assignment, Job, Rental, Setup }
 import ./booking { Booking, book }
 import ./budget { Budget, Items, estimate }
 import ./permit { Permit }
@@ -67,10 +67,18 @@ fn best_mix(working_days: Int, machine: Machine, week: Int) -> (Booking, Int) {
   best
 }
 
+fn setup_for(share: [Strip], machine: Machine) -> Setup? {
+  if machine.setup_per_sq_ft <= 0 { return none }
+
+  cents = share.sum(strip => area(strip) * machine.setup_per_sq_ft.units)
+  Setup { sq_ft: SquareFeet.units(share.sum(area)), cost: nearest_cent(cents, divided_by: 10_000) }
+}
+
 data Plan { access: List<Access>, rentals: Map<Text, Rental> }
 
 fn Plan.cents(self) -> Int {
-  @rentals.values().sum(rental => rental.rent.units + rental.delivery.units)
+  @rentals.values()
+    .sum(rental => rental.rent.units + rental.delivery.units + (rental.setup?.cost.units else 0))
 }
 
 // Returns none if these machines leave a strip out of reach.
@@ -93,6 +101,7 @@ fn plan_with(ranking: [Text], strips: [Strip], rates: Rates) -> Plan? {
       booked,
       rent: Usd.units(cents),
       delivery: machine.delivery,
+      setup: setup_for(share, machine),
     }
   }
 

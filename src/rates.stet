@@ -38,7 +38,8 @@ pub data Machine {
   daily_rate: Price,
   weekly_rate: Price? = none,  // Without a rate, it can't be booked for that period.
   monthly_rate: Price? = none,
-  delivery: Price,  // there and back, including setting up
+  delivery: Price,             // there and back
+  setup_per_sq_ft: Price = 0,  // for the area that's painted from it
 }
 
 pub data PermitFees { application_fee: Price, daily_fee: Price }

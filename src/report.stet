@@ -71,6 +71,9 @@ fn item_table(budget: Budget) -> Text {
   for name, rental in items.rentals {
     rows.push(row("Rental: {name} ({rental.kind.name})", rental_period(rental), rental.rent))
     rows.push(row("Delivery: {name}", "", rental.delivery))
+    if rental.setup is some(setup) {
+      rows.push(row("Setup: {name}", "{amount(setup.sq_ft)} sq ft", setup.cost))
+    }
   }
 
   if items.permit is some(permit) {

@@ -16,19 +16,19 @@ fn cells_of(line: Str) -> List<Text> {
   cells
 }
 
-data PrintedItem { name: Text, count: Int?, cost: Usd? }
+data PrintedItem { name: Text, count: SquareFeet?, cost: Usd? }
 
 fn item_from(line: Str) -> PrintedItem {
   cells = cells_of(line.replace(",", ""))
   PrintedItem {
     name: cells[0],
-    count: if cells.size == 3 { cells[1].cut(' ').0.to_int() } else { none },
+    count: if cells.size == 3 { SquareFeet.read(cells[1].cut(' ').0) } else { none },
     cost: Usd.read(cells[cells.size - 1].trim_prefix("$")),
   }
 }
 
 fn item(name: Str, cost: Usd, count: Int? = none) -> PrintedItem {
-  PrintedItem { name, count, cost }
+  PrintedItem { name, count: count.map(whole => SquareFeet(whole)), cost }
 }
 
 test "every item is printed once, and they add up" (strips: StripSketches, terms: RatesSketch) {
@@ -43,6 +43,9 @@ test "every item is printed once, and they add up" (strips: StripSketches, terms
   for name, rental in items.rentals {
     wanted.push(item("Rental: {name} ({rental.kind.name})", rental.rent, rental.days))
     wanted.push(item("Delivery: {name}", rental.delivery))
+    if rental.setup is some(setup) {
+      wanted.push(PrintedItem { name: "Setup: {name}", count: setup.sq_ft, cost: setup.cost })
+    }
   }
 
   if items.permit is some(permit) {
@@ -91,6 +94,18 @@ test period {
   25, Booking { months: 1, days: 5 }           => "25 days as 1 month + 5 days"
   27, Booking { months: 1, weeks: 1, days: 2 } => "27 days as 1 month + 1 week + 2 days"
   20_008, Booking { months: 1000, weeks: 2 }   => "20,008 days as 1,000 months + 2 weeks"
+}
+
+test "a setup's row follows its delivery, even if it comes to less than a cent" {
+  var prices = round_rates()
+  prices.equipment["tower"].setup_per_sq_ft = 0.01
+  (strip, area, cost) = each(
+    (brick_strip(65, 19.7, :slope), "1,280.5 sq ft", "$12.81"),
+    (brick_strip(0.01, 20, :slope), "0.2 sq ft", "$0.00"),
+  )
+  text = of([estimate(Wall { name: "Wall", strips: [strip] }, prices)])
+  rows = text.lines().map(cells_of)
+  expect rows[11] == ["Delivery: tower", "$600.00"] and rows[12] == ["Setup: tower", area, cost]
 }
 
 test "a wall with nothing to paint has no price per square foot" {

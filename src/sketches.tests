@@ -92,6 +92,8 @@ pub fn PeriodSketch.rate(self, daily_rate: Price) -> Price? {
   }
 }
 
+pub type SetupCents = Int where 0 <= it <= 300
+
 pub data MachineSketch {
   initial: Few,  // so that the names aren't listed in order
   kind: MachineKind,
@@ -101,6 +103,7 @@ pub data MachineSketch {
   weekly_rate: PeriodSketch,
   monthly_rate: PeriodSketch,
   delivery: PriceSketch,
+  setup: SetupCents?,
 }
 
 pub type MachineSketches = List<MachineSketch> where it.size <= 6
@@ -156,6 +159,7 @@ pub fn rates_from(sketch: RatesSketch, has_crane: Bool) -> Rates {
       weekly_rate: machine.weekly_rate.rate(machine.daily_rate.usd()),
       monthly_rate: machine.monthly_rate.rate(machine.daily_rate.usd()),
       delivery: machine.delivery.usd(),
+      setup_per_sq_ft: Usd.units(machine.setup else 0),
     }
   }
 

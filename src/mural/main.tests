@@ -139,6 +139,16 @@ test "rates that make no sense are refused" with scenarios {
       `"reach": 32, "monthly_rate": -1`,
       `"equipment.*.monthly_rate, line 19": can't be negative`,
     ),
+    (
+      `"reach": 32`,
+      `"reach": 32, "setup_per_sq_ft": -0.01`,
+      `"equipment.*.setup_per_sq_ft, line 19": can't be negative`,
+    ),
+    (
+      `"reach": 32`,
+      `"reach": 32, "setup_per_sq_ft": 0.125`,
+      `"equipment.*.setup_per_sq_ft, line 19": must have at most 2 digits after the point`,
+    ),
     (`"boom lift"`, `"scissor lift"`, `"equipment.*, line 20": appears twice`),
   )
   with_files(sample_rates.replace(right, wrong), library, () => {

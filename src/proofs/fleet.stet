@@ -38,6 +38,6 @@ spec fn cost_at_most(fleets: Map<Progress, Fleet>, machine_count: Int) -> Bool {
 
 spec fn are_short(queues: [Queue]) -> Bool {
   queues.size <= 5 and every queue in queues {
-    every minutes in queue.minutes_for { minutes.units <= most_time }
+    every load in queue.loads { load.minutes.units <= most_time }
   }
 }
