@@ -26,6 +26,9 @@ expect_text() {
 expect_exit 0 "$PROGRAM" "$examples/rates.json" "$examples/library.json"
 diff "$examples/library.txt" out
 
+expect_exit 0 "$PROGRAM" "$examples/yard_rates.json" "$examples/underpass.json"
+diff "$examples/underpass_at_yard_rates.txt" out
+
 sed 's/"height": 28/"height": 99/' "$examples/library.json" > tall.json
 expect_exit 1 "$PROGRAM" "$examples/rates.json" tall.json
 expect_text err 'strip 2: no equipment reaches 99 ft'
