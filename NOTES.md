@@ -52,3 +52,4 @@ None. The owner has settled the earlier ones, and the answers are among the rule
   Describe one that crosses two strips as a part in each.
 - An unknown or repeated field in a file is refused, and so is a wall with no strips.
 - If any wall is refused, no budget is printed.
+- A budget that was saved as JSON before there were bookings still decodes, as booked by the day.

@@ -34,6 +34,28 @@ pub data Rental {
   setup: Setup? = none,  // if the machine has a price for it
 }
 
+// A budget that was saved before there were weekly rates has no `booked`, and went by the day.
+pub data SavedRental {
+  kind: MachineKind,
+  days: Int,
+  booked: Booking?,
+  rent: Usd,
+  delivery: Usd,
+  setup: Setup?,
+}
+
+pub Rental is StandIn {
+  fn stand_in(self) -> SavedRental {
+    Rental { kind, days, booked, rent, delivery, setup } = self
+    SavedRental { kind, days, booked, rent, delivery, setup }
+  }
+
+  fn from_stand_in(take saved: SavedRental) -> Rental? {
+    SavedRental { kind, days, booked, rent, delivery, setup } = saved
+    Rental { kind, days, booked: booked else Booking { days }, rent, delivery, setup }
+  }
+}
+
 internal fn Load.with_job(self, job: Job) -> Load {
   Load { minutes: plus(@minutes, job.minutes), area: plus(@area, job.painted_sq_ft) }
 }

@@ -9,6 +9,7 @@ const underpass: Str = embed "../../examples/underpass.json"
 const library_budget: Str = embed "../../examples/library.txt"
 const yard_rates: Str = embed "../../examples/yard_rates.json"
 const underpass_budget: Str = embed "../../examples/underpass_at_yard_rates.txt"
+const daily_budget: Str = embed "../../test/saved/daily_budget.json"
 
 fn with_files(rates_json: Str, wall_json: Str, scene: fn()) {
   scenarios.run(
@@ -130,6 +131,12 @@ test "a rented week covers 5 working days, unless the rates say otherwise" with 
     each(("", "8 days as 1 week + 3 days"), (`"days_per_week": 6,`, "8 days as 1 week + 2 days"))
   with_files(yard_rates.replace(`"days_per_week": 5,`, field), underpass, () => {
     expect run_command("rates wall").stdout.contains(period)
+  })
+}
+
+test "a budget that was saved with no bookings still opens, as booked by the day" with scenarios {
+  with_files(sample_rates, underpass, () => {
+    expect json.decode<List<Budget>>(daily_budget) == [budget_printed()]
   })
 }
 
