@@ -1,9 +1,9 @@
 // How the crew gets to each strip, and what the equipment costs.
-import ./booking { Booking, book, cents_for, rent_for }
-import ./ordinary { are_ordinary_rates, is_ordinary_machine, most_cents, most_time }
+import ./booking { Booking, book, cents_for, is_best_booking, mix_of, rent_for }
+import ./ordinary { are_ordinary_rates, is_ordinary_machine, most_cents, most_face, most_time }
 import ./rates { Machine, MachineKind, Rates }
 import ./supplies { are_days_for, whole_days }
-import ./units { Length, Minutes, SquareFeet, Usd, over_area, plus, to_cents }
+import ./units { Length, Minutes, SquareFeet, Usd, is_nearest_cent, over_area, plus, to_cents }
 import ./wall { Ground, Problem, Strip, area_to_paint }
 import ./work { time_needed }
 
@@ -114,6 +114,8 @@ pub spec fn takes_time(job: Job) -> Bool {
 
 pub spec fn total_time(jobs: [Job]) -> Int { jobs.sum(job => job.minutes.units) }
 
+pub spec fn total_area(jobs: [Job]) -> Int { jobs.sum(job => job.painted_sq_ft.units) }
+
 // These machines are all in the rates, and every job that needs a machine has one that can do it.
 pub spec fn is_fleet_for(names: [Text], jobs: [Job], rates: Rates) -> Bool {
   (every name in names { rates.equipment.has(name) }) and every job in jobs {
@@ -167,7 +169,7 @@ spec fn is_used(name: Text, strips: [Assignment]) -> Bool {
 spec fn is_at_listed_prices(rental: Rental, machine: Machine) -> Bool {
   rental.kind == machine.kind
     and rental.delivery == machine.delivery
-    and rental.rent.units == cents_for(rental.booked, machine)
+    and rental.rent.units == cents_for(mix_of(rental.booked), machine)
 }
 
 // There's a rental for just the machines that are used, and each pays for one delivery.
@@ -193,20 +195,62 @@ pub spec fn is_rented_for_its_work(
   }
 }
 
+// Each machine is booked for at least its working days, and no mix of its rates is better.
+pub spec fn is_booked_at_best(rentals: Map<Text, Rental>, rates: Rates) -> Bool {
+  every name, rental in rentals {
+    rates.equipment.get(name) is some(machine)
+      and is_best_booking(rental.booked, rental.days, machine, rates.days_per_week)
+  }
+}
+
+spec fn area_on(name: Text, strips: [Assignment]) -> Int {
+  strips.sum(strip => if strip.access == :machine(name) {
+    strip.job.painted_sq_ft.units
+  } else {
+    0
+  })
+}
+
+spec fn is_setup_for(setup: Setup?, area: Int, machine: Machine) -> Bool {
+  price = machine.setup_per_sq_ft.units
+  charged = setup else return price == 0
+  price > 0 and charged.sq_ft.units == area and is_nearest_cent(charged.cost, price * area, 10_000)
+}
+
+// A machine that has a setup price pays it on the area that's painted from it, rounded once.
+pub spec fn is_set_up_for_its_work(
+  rentals: Map<Text, Rental>,
+  strips: [Assignment],
+  rates: Rates,
+) -> Bool {
+  every name, rental in rentals {
+    rates.equipment.get(name) is some(machine)
+      and is_setup_for(rental.setup, area_on(name, strips), machine)
+  }
+}
+
+pub spec fn is_no_credit(rental: Rental) -> Bool {
+  rental.rent >= 0 and rental.delivery >= 0 and (rental.setup?.cost else 0) >= 0
+}
+
 pub fn rentals_for(strips: [Assignment], rates: Rates) -> Map<Text, Rental> {
-  proved require every strip in strips { strip.job.minutes >= 0 }
+  proved require every strip in strips { strip.job.minutes >= 0 and strip.job.painted_sq_ft >= 0 }
   proved require every strip in strips {
     if strip.access is :machine(name) { strip.job.minutes > 0 and rates.equipment.has(name) }
   }
 
   claim if succeeds { is_billed_once(result, strips, rates) }
   claim if succeeds {
-    every _, rental in result { rental.days >= 1 }
+    every _, rental in result { rental.days >= 1 and is_no_credit(rental) }
   }
 
   claim if succeeds { is_rented_for_its_work(result, strips, rates) }
+  claim if succeeds { is_booked_at_best(result, rates) }
+  claim if succeeds { is_set_up_for_its_work(result, strips, rates) }
 
-  spec is_ordinary = are_ordinary_rates(rates) and strips.sum(s => s.job.minutes.units) <= most_time
+  spec is_ordinary = are_ordinary_rates(rates)
+    and strips.sum(s => s.job.minutes.units) <= most_time
+    and strips.sum(s => s.job.painted_sq_ft.units) <= most_face
   claim if is_ordinary {
     succeeds and every _, rental in result { cents_charged(rental) <= most_cents }
   }
@@ -220,12 +264,22 @@ pub fn rentals_for(strips: [Assignment], rates: Rates) -> Map<Text, Rental> {
       (work_by_machine.get(name)?.minutes.units else 0) == time_on(name, strips[..at])
     }
 
+    invariant every name: Text {
+      (work_by_machine.get(name)?.area.units else 0) == area_on(name, strips[..at])
+    }
+
+    invariant every _, load in work_by_machine {
+      0 <= load.area.units <= strips[..at].sum(s => s.job.painted_sq_ft.units)
+    }
+
     invariant every _, load in work_by_machine {
       0 < load.minutes.units <= strips[..at].sum(s => s.job.minutes.units)
     }
 
     prove strips[..at].sum(s => s.job.minutes.units) + strip.job.minutes.units
       <= strips.sum(s => s.job.minutes.units)
+    prove strips[..at].sum(s => s.job.painted_sq_ft.units) + strip.job.painted_sq_ft.units
+      <= strips.sum(s => s.job.painted_sq_ft.units)
     if strip.access is :machine(name) {
       edit load = work_by_machine.get_or_insert(name, Load {})
       load = load.with_job(strip.job)
@@ -244,6 +298,13 @@ pub fn rentals_for(strips: [Assignment], rates: Rates) -> Map<Text, Rental> {
         and are_days_for(rental.days, work_by_machine[hired].minutes.units, rates.hours_per_day)
     }
 
+    invariant is_booked_at_best(rentals, rates)
+    invariant is_set_up_for_its_work(rentals, strips, rates)
+    invariant every _, rental in rentals { is_no_credit(rental) }
+    invariant if is_ordinary {
+      every _, rental in rentals { cents_charged(rental) <= most_cents }
+    }
+
     rentals[name] = rental_of(rates.equipment[name], load, rates)
   }
 
@@ -252,15 +313,25 @@ pub fn rentals_for(strips: [Assignment], rates: Rates) -> Map<Text, Rental> {
 }
 
 pub fn rental_of(machine: Machine, load: Load, rates: Rates) -> Rental {
-  claim if succeeds { is_at_listed_prices(result, machine) }
+  proved require load.minutes >= 0 and load.area >= 0
+  claim if succeeds {
+    is_at_listed_prices(result, machine) and is_no_credit(result)
+  }
+
+  claim if succeeds {
+    is_best_booking(result.booked, result.days, machine, rates.days_per_week)
+  }
+
+  claim if succeeds { is_setup_for(result.setup, load.area.units, machine) }
   claim if succeeds {
     are_days_for(result.days, load.minutes.units, rates.hours_per_day)
   }
 
-  claim if 0 <= load.minutes.units <= 5 * most_time
+  claim if load.minutes.units <= 5 * most_time
+      and load.area.units <= 5 * most_face
       and rates.hours_per_day >= 1
       and is_ordinary_machine(machine) {
-    succeeds and 0 <= result.rent.units and cents_charged(result) <= most_cents
+    succeeds and cents_charged(result) <= most_cents
   }
 
   days = whole_days(load.minutes, rates.hours_per_day)
@@ -276,6 +347,15 @@ pub fn rental_of(machine: Machine, load: Load, rates: Rates) -> Rental {
 }
 
 fn setup_of(machine: Machine, area: SquareFeet) -> Setup? {
+  proved require area >= 0
+  claim if succeeds {
+    is_setup_for(result, area.units, machine) and (result?.cost else 0) >= 0
+  }
+
+  claim if area.units <= 5 * most_face and is_ordinary_machine(machine) {
+    succeeds and (result?.cost.units else 0) <= 5000 * most_face
+  }
+
   if machine.setup_per_sq_ft == 0 { return none }
   Setup { sq_ft: area, cost: to_cents(over_area(machine.setup_per_sq_ft, area)) }
 }

@@ -1,8 +1,8 @@
 // Prices a wall at the given rates. The claims on `estimate` are the library's guarantees.
 import json { Json }
 import ./access {
-  Assignment, Rental, assign, cents_charged, is_billed_once, is_job_for, is_rented_for_its_work,
-  is_safe, rentals_for,
+  Assignment, Rental, assign, cents_charged, is_billed_once, is_booked_at_best, is_job_for,
+  is_no_credit, is_rented_for_its_work, is_safe, is_set_up_for_its_work, rentals_for,
 }
 import ./fleet
 import ./ordinary { are_ordinary_rates, is_ordinary_wall, most_cents, most_machines }
@@ -53,9 +53,7 @@ spec fn has_no_credit(items: Items) -> Bool {
     and items.primer.cost >= 0
     and items.paint.cost >= 0
     and items.coating.cost >= 0
-    and (every _, rental in items.rentals {
-      rental.rent >= 0 and rental.delivery >= 0 and (rental.setup?.cost else 0) >= 0
-    })
+    and (every _, rental in items.rentals { is_no_credit(rental) })
     and (items.permit?.cost else 0) >= 0
     and items.artist_fee >= 0
 }
@@ -142,7 +140,7 @@ pub fn estimate(wall: Wall, rates: Rates) -> Budget {
       and every at, strip in wall.strips { is_safe(result.strips[at].access, strip, rates) }
   }
 
-  // Machines and the permit are paid for once, and for just the days that their work takes.
+  // Machines and the permit are paid for once, and their days are just those that their work takes.
   claim if succeeds { is_billed_once(result.items.rentals, result.strips, rates) }
   claim if succeeds {
     is_rented_for_its_work(result.items.rentals, result.strips, rates)
@@ -152,7 +150,24 @@ pub fn estimate(wall: Wall, rates: Rates) -> Budget {
     is_permit_for(result.items.permit, result.strips.map(s => s.job), rates)
   }
 
-  // No machine is used without a day's rent, and nobody works above a sidewalk without a permit.
+  // Each machine is booked by the best mix of periods for those days, and set up for its own
+  // strips.
+  claim if succeeds { is_booked_at_best(result.items.rentals, rates) }
+  claim if succeeds {
+    is_set_up_for_its_work(result.items.rentals, result.strips, rates)
+  }
+
+  // No machine is booked for too short a time, or costs more than it would have by the day.
+  claim if succeeds {
+    every name, rental in result.items.rentals {
+      (rental.booked.months * 4 + rental.booked.weeks) * rates.days_per_week + rental.booked.days
+          >= rental.days
+        and rates.equipment.get(name) is some(machine)
+        and rental.rent.units <= rental.days * machine.daily_rate.units
+    }
+  }
+
+  // No machine is used without a working day, and nobody works above a sidewalk without a permit.
   claim if succeeds {
     every _, rental in result.items.rentals { rental.days >= 1 }
   }
@@ -211,6 +226,7 @@ pub fn estimate(wall: Wall, rates: Rates) -> Budget {
   strips = assign(jobs, hired, rates)
   prove strips.map(s => s.job) == jobs
   prove strips.sum(s => s.job.minutes.units) == whole.minutes.units
+  prove strips.sum(s => s.job.painted_sq_ft.units) == whole.area.units
 
   items = Items {
     preparation: to_cents(whole.preparation),

@@ -9,8 +9,8 @@
 // On each kind of ground, the jobs that are taken are always the lowest ones. Two fleets that have
 // taken the same jobs face the same choices from then on, so only the cheaper is kept.
 import arrays
-import ./access { Job, Load, can_any_do, can_do, is_fleet_for, rental_of, total_time }
-import ./ordinary { are_ordinary_rates, most_cents, most_machines, most_time }
+import ./access { Job, Load, can_any_do, can_do, is_fleet_for, rental_of, total_area, total_time }
+import ./ordinary { are_ordinary_rates, most_cents, most_face, most_machines, most_time }
 import ./rates { Machine, Rates }
 import ./units { Usd, plus }
 import ./wall { Ground }
@@ -45,24 +45,40 @@ type Search { fleets: Map<Progress, Fleet>, waiting: Heap<Progress> }
 
 // Returns the names of the machines to hire, in the order of their ranking.
 pub fn cheapest(jobs: [Job], rates: Rates) -> List<Text> {
-  proved require every job in jobs { job.minutes >= 0 }
+  proved require every job in jobs { job.minutes >= 0 and job.painted_sq_ft >= 0 }
   proved require is_fleet_for(rates.equipment.keys(), jobs, rates)
   claim never panics
   claim if succeeds { is_fleet_for(result, jobs, rates) }
 
-  spec is_ordinary = are_ordinary_rates(rates) and total_time(jobs) <= most_time
+  spec is_ordinary =
+    are_ordinary_rates(rates) and total_time(jobs) <= most_time and total_area(jobs) <= most_face
   claim if is_ordinary { succeeds }
 
   queues = queues_of(jobs, rates)
   candidates = candidates_for(queues, rates)
+  prove queues.size == 5
   finished: Progress = arrays.filled_by(at => queues[at].jobs.size)
   var search = Search { fleets: Map(), waiting: Heap() }
   search.keep([0; 5], Fleet { machines: [], cost: 0 })
   loop {
+    invariant is_sound(search, queues, rates)
+    invariant every taken, _ in search.fleets { leads_on(taken, search) }
+    invariant search.fleets.size > 0
+
+    proof something_is_waiting(search)
+    spec earlier = search
     taken = search.waiting.pop(is_earlier) else panic("every job has a machine that can do it")
     if taken == finished { return search.fleets[taken].machines }
 
+    proof some_machine_helps(taken, search.fleets[taken], candidates, queues, rates)
+    prove every other in earlier.waiting.items() {
+      other == taken or search.waiting.items().has(other)
+    }
+
+    spec during = search
+    prove any next in candidates { helps(next, taken) }
     search.extend(taken, candidates, queues, rates)
+    proof all_still_lead_on(taken, earlier, during, search)
   }
 }
 
@@ -73,6 +89,12 @@ fn is_earlier(a: Progress, b: Progress) -> Bool { a < b }
 
 // They're sorted by name, so that a tie doesn't depend on the order of the equipment in the rates.
 fn candidates_for(queues: [Queue], rates: Rates) -> List<Candidate> {
+  proved require queues.size == 5
+  claim every candidate in result { is_listed(candidate, queues, rates) }
+  claim every name, _ in rates.equipment {
+    any candidate in result { candidate.name == name }
+  }
+
   rates.equipment.keys().sorted().map(name => {
     machine = rates.equipment[name]
     Candidate { name, machine, limits: arrays.filled_by(at => queues[at].count_within(machine)) }
@@ -80,7 +102,7 @@ fn candidates_for(queues: [Queue], rates: Rates) -> List<Candidate> {
 }
 
 fn queues_of(jobs: [Job], rates: Rates) -> List<Queue> {
-  proved require every job in jobs { job.minutes >= 0 }
+  proved require every job in jobs { job.minutes >= 0 and job.painted_sq_ft >= 0 }
   claim if succeeds {
     every job in jobs {
       if job.needs_machine(rates) {
@@ -95,7 +117,20 @@ fn queues_of(jobs: [Job], rates: Rates) -> List<Queue> {
     }
   }
 
-  claim if total_time(jobs) <= most_time { succeeds and are_short(result) }
+  claim if succeeds { result.size == 5 }
+  claim if total_time(jobs) <= most_time and total_area(jobs) <= most_face {
+    succeeds and are_short(result)
+  }
+
+  prove every ground: Ground {
+    total_time(jobs.filter(job => job.ground == ground and job.needs_machine(rates)))
+      <= total_time(jobs)
+  }
+
+  prove every ground: Ground {
+    total_area(jobs.filter(job => job.ground == ground and job.needs_machine(rates)))
+      <= total_area(jobs)
+  }
 
   Ground.all.map(
     ground => queue_of(jobs.filter(job => job.ground == ground and job.needs_machine(rates)))
@@ -103,20 +138,29 @@ fn queues_of(jobs: [Job], rates: Rates) -> List<Queue> {
 }
 
 fn queue_of(take jobs: List<Job>) -> Queue {
-  proved require every job in jobs { job.minutes >= 0 and job.ground == jobs[0].ground }
+  proved require every job in jobs {
+    job.minutes >= 0 and job.painted_sq_ft >= 0 and job.ground == jobs[0].ground
+  }
+
   claim if succeeds { is_permutation(result.jobs, jobs) }
-  claim if total_time(jobs) <= most_time {
-    succeeds and every load in result.loads { load.minutes.units <= most_time }
+  claim if total_time(jobs) <= most_time and total_area(jobs) <= most_face {
+    succeeds and every load in result.loads {
+      load.minutes.units <= most_time and load.area.units <= most_face
+    }
   }
 
   jobs.sort_by(job => job.height)
   var loads: List<Load> = [Load {}]
   prove total_time(jobs) == total_time(old jobs)
+  prove total_area(jobs) == total_area(old jobs)
   for at, job in jobs {
     invariant loads.size == at + 1 and loads[at].minutes.units == total_time(jobs[..at])
     invariant every load in loads { 0 <= load.minutes <= loads[at].minutes }
+    invariant loads[at].area.units == total_area(jobs[..at])
+    invariant every load in loads { 0 <= load.area <= loads[at].area }
 
     prove total_time(jobs[..at]) + job.minutes.units <= total_time(jobs)
+    prove total_area(jobs[..at]) + job.painted_sq_ft.units <= total_area(jobs)
     loads.push(loads[at].with_job(job))
   }
 
@@ -138,11 +182,26 @@ fn Search.extend(
   queues: [Queue],
   rates: Rates,
 ) {
+  proved require is_sound(self, queues, rates) and @fleets.has(before)
+  proved require every next in candidates { is_listed(next, queues, rates) }
+  claim never panics
+  claim if succeeds { is_sound(self, queues, rates) and has_grown(self, old self) }
+  claim if succeeds {
+    every next in candidates { has_tried(next, before, self) }
+  }
+
+  claim if are_ordinary_rates(rates) and are_short(queues) { succeeds }
+
   fleet = @fleets[before]
-  for next in candidates {
+  for tried, next in candidates {
+    invariant is_sound(self, queues, rates)
+    invariant has_grown(self, old self)
+    invariant every done in candidates[..tried] { has_tried(done, before, self) }
+
     after: Progress = arrays.filled_by(at => max(before[at], next.limits[at]))
     if after == before { continue }
 
+    proof adding_a_machine(fleet.machines, before, next, after, queues, rates)
     load = load_between(before, after, queues)
     cost = plus(fleet.cost, rental_of(next.machine, load, rates).cost())
     if @fleets.get(after) is some(known) and known.cost <= cost { continue }
@@ -151,8 +210,20 @@ fn Search.extend(
 }
 
 fn load_between(before: Progress, after: Progress, queues: [Queue]) -> Load {
+  proved require queues.size == 5
+    and every at, queue in queues { 0 <= before[at] <= after[at] <= queue.jobs.size }
+  claim if succeeds { result.minutes >= 0 and result.area >= 0 }
+  claim if are_short(queues) {
+    succeeds and result.minutes.units <= 5 * most_time and result.area.units <= 5 * most_face
+  }
+
   var load = Load {}
   for at, queue in queues {
+    invariant load.minutes >= 0 and load.area >= 0
+    invariant if are_short(queues) {
+      load.minutes.units <= at * most_time and load.area.units <= at * most_face
+    }
+
     from = queue.loads[before[at]]
     to = queue.loads[after[at]]
     load.minutes = plus(load.minutes, to.minutes - from.minutes)
@@ -163,5 +234,12 @@ fn load_between(before: Progress, after: Progress, queues: [Queue]) -> Load {
 }
 
 fn Search.keep(edit self, taken: Progress, take fleet: Fleet) {
+  claim @fleets.get(taken) == fleet and has_grown(self, old self)
+  claim every other: Progress {
+    other == taken or @fleets.get(other) == (old @fleets).get(other)
+  }
+
+  claim every other in @waiting.items() { other == taken or (old @waiting).items().has(other) }
+
   if @fleets.put(taken, fleet) is none { @waiting.push(taken, is_earlier) }
 }

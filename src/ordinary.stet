@@ -27,7 +27,11 @@ pub spec fn is_ordinary_product(product: Product) -> Bool {
 }
 
 pub spec fn is_ordinary_machine(machine: Machine) -> Bool {
-  is_ordinary_price(machine.daily_rate) and is_ordinary_price(machine.delivery)
+  is_ordinary_price(machine.daily_rate)
+    and is_ordinary_price(machine.weekly_rate else 0)
+    and is_ordinary_price(machine.monthly_rate else 0)
+    and is_ordinary_price(machine.delivery)
+    and is_ordinary_price(machine.setup_per_sq_ft)
 }
 
 pub spec fn are_ordinary_rates(rates: Rates) -> Bool {

@@ -1,6 +1,6 @@
 // Goes along a wall, adding up its work and refusing any strip that can't be painted.
 import ./access {
-  Job, are_jobs_for, is_fleet_for, is_job_for, is_within_reach, takes_time, total_time,
+  Job, are_jobs_for, is_fleet_for, is_job_for, is_within_reach, takes_time, total_area, total_time,
 }
 import ./ordinary { are_ordinary_rates, face_of, is_ordinary_wall, is_ordinary_work, most_face }
 import ./rates { Rates }
@@ -71,6 +71,7 @@ pub fn of(wall: Wall, rates: Rates) -> Survey {
     and wall.strips.all(s => can_be_painted(s, rates))
   claim if is_ordinary { succeeds and is_ordinary_work(result.whole, most_face) }
   claim if succeeds { total_time(result.jobs) == result.whole.minutes.units }
+  claim if succeeds { total_area(result.jobs) == result.whole.area.units }
 
   var whole = Work {}, jobs = List<Job>()
   for at, strip in wall.strips {
