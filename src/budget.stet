@@ -5,7 +5,9 @@ import ./access {
   is_no_credit, is_rented_for_its_work, is_safe, is_set_up_for_its_work, rentals_for,
 }
 import ./fleet
-import ./ordinary { are_ordinary_rates, is_ordinary_wall, most_cents, most_machines }
+import ./ordinary {
+  are_ordinary_rates, is_ordinary_wall, most_cents, most_face, most_machines, most_time,
+}
 import ./permit { Permit, is_permit_for }
 import ./rates { Percent, Rates }
 import ./supplies { Purchase, are_days_for, buy, is_just_enough, whole_days }
@@ -222,6 +224,10 @@ pub fn estimate(wall: Wall, rates: Rates) -> Budget {
   }
 
   Survey { whole, jobs } = survey.of(wall, rates)
+  prove if are_ordinary_rates(rates) and is_ordinary_wall(wall.strips) {
+    whole.minutes.units <= most_time and 10_000 <= whole.area.units <= most_face
+  }
+
   hired = fleet.cheapest(jobs, rates)
   strips = assign(jobs, hired, rates)
   prove strips.map(s => s.job) == jobs
@@ -246,6 +252,10 @@ pub fn estimate(wall: Wall, rates: Rates) -> Budget {
   }
 
   subtotal = items.subtotal()
+  prove if are_ordinary_rates(rates) and is_ordinary_wall(wall.strips) {
+    0 <= subtotal.units <= 2 * most_machines * most_cents and rates.contingency_percent <= 100
+  }
+
   contingency = contingency_on(subtotal, rates.contingency_percent)
   total = plus(subtotal, contingency)
   prove total >= 0 and whole.area >= 0

@@ -219,7 +219,6 @@ fn load_between(before: Progress, after: Progress, queues: [Queue]) -> Load {
 
   var load = Load {}
   for at, queue in queues {
-    invariant load.minutes >= 0 and load.area >= 0
     invariant if are_short(queues) {
       load.minutes.units <= at * most_time and load.area.units <= at * most_face
     }

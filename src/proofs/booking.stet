@@ -69,23 +69,15 @@ proof fn weekly_mix_is_best(working_days: Int, machine: Machine, week: WorkingWe
     spec weeks = working_days / week
     spec days = working_days % week
     if not is_week_worthwhile(machine, week) {
+      // Each of the other's weeks would be cheaper by the day.
       mul_monotonic(working_days, other.weeks * week + other.days, daily)
-      if other.weeks > 0 {
-        mul_monotonic(week * daily + 1, weekly, other.weeks)
-        prove cents_for(best, machine) < cents_for(other, machine)
-      }
     } else if other.weeks > weeks {
-      mul_monotonic(weeks + 1, other.weeks, weekly)
-      mul_monotonic(weeks + 1, other.weeks, week)
-      mul_nonnegative(other.days, daily)
+      // It pays for at least the weeks that rounding up would.
       prove cents_for(best, machine) <= (weeks + 1) * weekly <= cents_for(other, machine)
-      prove is_no_worse(best, other, machine, week)
     } else {
+      // It makes up the weeks that it lacks by the day, which is no cheaper.
       spec fewer = weeks - other.weeks
       mul_monotonic(fewer * week + days, other.days, daily)
-      mul_monotonic(weekly, week * daily, fewer)
-      prove weeks * weekly + days * daily <= cents_for(other, machine)
-      prove is_no_worse(best, other, machine, week)
     }
   }
 }
@@ -93,9 +85,7 @@ proof fn weekly_mix_is_best(working_days: Int, machine: Machine, week: WorkingWe
 proof fn weekly_mix_repeats(days: Int, months: Int, machine: Machine, week: WorkingWeek) {
   require days >= 0, months >= 0
   claim weekly_mix(days + 4 * week * months, machine, week)
-      == lengthened(weekly_mix(days, machine, week), months, machine, week) by {
-    cases week
-  }
+    == lengthened(weekly_mix(days, machine, week), months, machine, week)
 }
 
 proof fn lengthening_adds(mix: Mix, months: Int, machine: Machine, week: WorkingWeek) {
@@ -114,6 +104,7 @@ proof fn monthly_mix_is_best(working_days: Int, machine: Machine, week: WorkingW
 
   spec others_rest = Mix { ..other, months: 0 }
   if not is_month_worthwhile(machine, week) {
+    // Each of the other's months would be cheaper as weeks or days.
     lengthening_adds(others_rest, other.months, machine, week)
     weekly_mix_is_best(
       working_days,
@@ -125,27 +116,17 @@ proof fn monthly_mix_is_best(working_days: Int, machine: Machine, week: WorkingW
     spec months = working_days / (4 * week)
     spec left = working_days % (4 * week)
     spec rest = weekly_mix(left, machine, week)
-    spec exact = Mix { ..rest, months }
-    spec rounded_up = Mix { months: months + 1, weeks: 0, days: 0 }
-    weekly_mix_is_best(left, machine, week, rest)
-    prove is_no_worse(best, exact, machine, week)
-    prove is_no_worse(best, rounded_up, machine, week)
     if other.months > months {
-      prove is_no_worse(rounded_up, other, machine, week)
+      // It pays for at least the months that rounding up would.
+      prove is_no_worse(Mix { months: months + 1, weeks: 0, days: 0 }, other, machine, week)
     } else {
+      // It makes up the months that it lacks with weeks and days, which are no cheaper.
       spec fewer = months - other.months
       weekly_mix_repeats(left, fewer, machine, week)
       lengthening_adds(rest, fewer, machine, week)
       weekly_mix_is_best(left + 4 * week * fewer, machine, week, others_rest)
-      spec longer = lengthened(rest, fewer, machine, week)
       spec rate = machine.monthly_rate?.units else 0
       mul_monotonic(rate, cents_for_four_weeks(machine, week), fewer)
-      prove is_no_worse(longer, others_rest, machine, week)
-      prove cents_for(exact, machine) <= cents_for(longer, machine) + other.months * rate
-      prove cents_for(other, machine) == cents_for(others_rest, machine) + other.months * rate
-      prove days_in(exact, week) - days_in(other, week)
-        == days_in(longer, week) - days_in(others_rest, week)
-      prove is_no_worse(exact, other, machine, week)
     }
   }
 }

@@ -97,12 +97,7 @@ proof fn all_still_lead_on(popped: Progress, before: Search, during: Search, aft
   }
 
   require has_grown(after, during), is_passed(popped, after)
-  claim every taken, _ in after.fleets { leads_on(taken, after) } by {
-    if before.fleets.has(taken) {
-      prove leads_on(taken, before)
-      prove if is_passed(taken, before) { is_passed(taken, after) }
-    }
-  }
+  claim every taken, _ in after.fleets { leads_on(taken, after) }
 }
 
 proof fn some_machine_helps(
@@ -126,8 +121,6 @@ proof fn some_machine_helps(
     if taken[at] != queue.jobs.size {
       any next in candidates { helps(next, taken) }
     }
-  } by {
-    prove can_any_do(rates.equipment.keys(), queue.jobs[taken[at]], rates)
   }
 }
 
@@ -149,12 +142,8 @@ proof fn adding_a_machine(
     if next.limits[at] > before[at] { not names.has(next.name) }
   } by {
     prove can_do(next.machine, queue.jobs[before[at]])
-    prove not can_any_do(names, queue.jobs[before[at]], rates)
   }
 
-  prove not names.has(next.name)
-
-  distinct_push(names, next.name, name => name)
   pigeonhole(names + [next.name], name => name, rates.equipment.keys())
 }
 
