@@ -1,5 +1,5 @@
 #!/usr/bin/env python3
-"""Prices a very long wall, and a wall with a very long list of equipment, with the built program.
+"""Prices a very long wall, and walls with very long lists of equipment, with the built program.
 
 Checks the rules on what it prints, both as JSON and as text.
 """
@@ -16,22 +16,29 @@ EXAMPLES = Path(__file__).resolve().parent.parent / "examples"
 
 
 def machine(reach, stands_on):
+    daily_rate = reach * len(stands_on) + random.randint(0, 30)
+    optional = {
+        "weekly_rate": daily_rate * random.randint(2, 6),
+        "monthly_rate": daily_rate * random.randint(7, 21),
+        "setup_per_sq_ft": random.randint(0, 300) / 100,
+    }
     return {
         "kind": "lift",
         "reach": reach,
         "stands_on": stands_on,
-        "daily_rate": reach * len(stands_on) + random.randint(0, 30),
+        "daily_rate": daily_rate,
         "delivery": random.randint(50, 900),
+        **{name: rate for name, rate in optional.items() if random.random() < 0.7},
     }
 
 
-def strip():
+def strip(height, ground):
     return {
         "width": 5,
-        "height": random.randint(1, 100),
+        "height": height,
         "surface": "brick",
         "detail": "simple",
-        "ground": random.choice(GROUNDS),
+        "ground": ground,
     }
 
 
@@ -40,15 +47,19 @@ def run(*options):
     return subprocess.run(command, check=True, stdout=subprocess.PIPE, text=True).stdout
 
 
-def check(strip_count, machine_count):
+def random_strips(count):
+    return [strip(random.randint(1, 100), random.choice(GROUNDS)) for _ in range(count)]
+
+
+def check(strips, machine_count, more_machines=()):
     rates = json.loads((EXAMPLES / "rates.json").read_text())
     equipment = rates["equipment"]
+    equipment.update(more_machines)
     equipment["crane"] = machine(100, GROUNDS)
     for number in range(machine_count):
         grounds = random.sample(GROUNDS, random.randint(1, 4))
         equipment[f"machine {number}"] = machine(random.randint(8, 100), grounds)
 
-    strips = [strip() for _ in range(strip_count)]
     Path("rates.json").write_text(json.dumps(rates))
     Path("wall.json").write_text(json.dumps({"name": "Flood wall", "strips": strips}))
 
@@ -63,6 +74,11 @@ def check(strip_count, machine_count):
             assert described["ground"] in equipment[name]["stands_on"]
             used.add(name)
 
+    for name, rental in budget["items"]["rentals"].items():
+        booked = rental["booked"]
+        assert 20 * booked["months"] + 5 * booked["weeks"] + booked["days"] >= rental["days"]
+        assert rental["rent"] <= rental["days"] * equipment[name]["daily_rate"]
+
     priced = [line.split("$") for line in run().splitlines() if "$" in line]
     deliveries = [label.strip() for label, _ in priced if label.startswith("Delivery")]
     assert sorted(deliveries) == sorted(f"Delivery: {name}" for name in used)
@@ -75,5 +91,11 @@ def check(strip_count, machine_count):
 random.seed(1)
 with tempfile.TemporaryDirectory() as scratch:
     os.chdir(scratch)
-    check(strip_count=100_000, machine_count=20)
-    check(strip_count=50, machine_count=200)
+    check(random_strips(100_000), machine_count=20)
+    check(random_strips(50), machine_count=200)
+
+    # The longest search for 30 strips and 200 machines. The strips are spread evenly over the
+    # grounds, and each has a machine that just reaches it, so every fleet takes different ones.
+    places = [(height, ground) for height in range(10, 70, 10) for ground in GROUNDS]
+    fitted = {f"{height} ft on {ground}": machine(height, [ground]) for height, ground in places}
+    check([strip(*place) for place in places], machine_count=165, more_machines=fitted)
