@@ -10,6 +10,7 @@ scaffold for each strip, and gives an itemized budget.
     tmp/mural examples/rates.json examples/library.json
     tmp/mural examples/rates.json examples/library.json examples/underpass.json
     tmp/mural --json examples/rates.json examples/library.json
+    tmp/mural examples/yard_rates.json examples/underpass.json
 
 With several walls it ends with a table that compares them. The first run prints:
 
@@ -34,6 +35,18 @@ With several walls it ends with a table that compares them. The first run prints
     Subtotal                               $26,110.70
     Contingency                             $2,611.07
     Total                                  $28,721.77
+
+The last run has weekly, monthly and setup prices, and its equipment comes to:
+
+    Rental: scissor lift (lift)               13 days as 1 month     $950.00
+    Delivery: scissor lift                                           $250.00
+    Rental: frame scaffold (scaffold)  8 days as 1 week + 3 days     $510.00
+    Delivery: frame scaffold                                         $300.00
+    Setup: frame scaffold                              252 sq ft     $630.00
+
+In the JSON and the library, a rental has its `kind`, its working `days`, what's `booked` (`months`,
+`weeks` and `days`), its `rent` and its `delivery`. If the machine's setup price is above 0, it also
+has a `setup`, with `sq_ft` and `cost`.
 
 It exits with 1 if a wall or the rates are refused, 2 for a wrong command line or a file that can't
 be read, and 3 if the output can't be written.
@@ -86,7 +99,15 @@ The **rates** need all of these:
 | `hours_per_day` | The length of a working day. All the minutes above are the whole crew's. |
 | `contingency_percent` | Added to the subtotal of all the other items. |
 
-NOTES.md says how equipment is chosen and how amounts are rounded.
+These are optional:
+
+| Field | Meaning |
+|-|-|
+| A machine's `weekly_rate`, `monthly_rate` | Without one, it can't be booked for that period. A month is four weeks. |
+| A machine's `setup_per_sq_ft` | Paid on the area that's painted from it, on top of delivery. It's 0 if left out. |
+| `days_per_week` | The working days that a rented week covers, from 1 to 7. It's 5 if left out. |
+
+NOTES.md says how equipment is chosen and booked, and how amounts are rounded.
 
 ## What's proved and what's tested
 
@@ -104,8 +125,13 @@ NOTES.md says how equipment is chosen and how amounts are rounded.
   their sum, and its working days are just enough for their work.
 - Every strip with something to paint is within reach on foot, or has a machine that reaches its top
   and can stand on its ground.
-- Each machine that's used has one delivery, at its listed price. It's rented at its daily rate for
-  just enough days to do the work on its strips, and for at least one. No other machine is charged for.
+- Each machine that's used has one delivery, at its listed price. Its working days are just enough
+  for the work on its strips, and at least one. No other machine is charged for.
+- Each is booked for at least its working days, only by periods that it has a rate for, and its rent
+  is the listed price of those. No mix of its rates covers the days for less. Of those that cost the
+  same, it has the one that covers the fewest days, then with the most months, then the most weeks.
+- Each has a setup just when its setup price is above 0. That's the price of the area that's painted
+  from it, to the nearest cent.
 - There's a permit just when there's something to paint above a sidewalk. It has one application fee,
   and a daily fee for just enough days to do that work.
 - Primer, paint and coating are whole cans at their listed price. They cover the wall, leaving out
@@ -117,18 +143,19 @@ NOTES.md says how equipment is chosen and how amounts are rounded.
 **Proved,** of two walls that both get a budget at the same rates (src/proved.stet):
 - Leaving one more window or door unpainted never adds a can or a cent of primer, paint or coating.
 - Cutting the strips into pieces, and reordering them, doesn't change the painted area, the working
-  days or any item other than rent and delivery.
+  days or any item other than rent, delivery and setup.
 
 The proofs take the standard library's claims as given, such as that a sort sorts. They start at a
 `Wall` and `Rates`, and stop at the `Budget`. The claims are in src/budget.stet, on the function that
 `mural.estimate` hands its arguments to.
 
 **Only tested,** on examples and on generated walls and rates:
-- The cheapest set of machines is hired, each strip goes to the hired one with the lowest daily rate,
-  and a strip that's within reach on foot gets none. The whole budget is compared with a plain model
-  that tries every set.
-- Cutting and reordering the strips doesn't change rent and delivery either, and so doesn't change the
-  total. The cuts go anywhere, including through windows.
+- The strips get their machines by the cheapest ranking, and a strip that's within reach on foot gets
+  none. The whole budget is compared with a plain model that tries every ranking.
+- Giving a machine a weekly or monthly rate that it lacked never raises the total, and renaming the
+  machines never changes it.
+- Cutting and reordering the strips doesn't change rent, delivery or setup either, and so doesn't change
+  the total. The cuts go anywhere, including through windows.
 - Leaving one more opening unpainted never raises the total.
 - The order of the equipment in the rates doesn't matter.
 - The printed text shows each strip and each item as the budget has them.
@@ -137,8 +164,9 @@ Reading the files, the wording of refusals, the exit codes, the table that compa
 and calling the library from another project are tested by examples. The ranges of the numbers in a
 file, and overflow beyond the ordinary sizes, are **checked at run time**.
 
-A million strips with 15 machines take under two seconds, and 30 strips with 200 machines take under
-a tenth of one. The search for equipment grows quickly when both are large: 1,000 strips of different
-heights with 100 unlike machines took from 14 to 46 seconds, and up to 6 GB, and 100 strips
-with 200 took 8 seconds. It's much quicker when the machines come in a few families that stand on the
-same grounds, as in a rental catalog: 300 strips with 300 of those took under a second.
+A million strips with 15 machines take under two seconds. Thirty strips with 200 machines typically take
+a tenth of one, and a third of one when they're arranged to make the search as long as it can be. The
+search for equipment grows quickly when both are large: 100 strips with 200 unlike machines took
+3 seconds, and 1,000 with 100 took 9 seconds and 700 MB. Nothing bounds it, so other lists of
+that size may take far more. It's much quicker when the machines come in a few families that stand on the
+same grounds, as in a rental catalog: 300 strips with 300 of those took about a second.
