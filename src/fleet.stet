@@ -8,7 +8,6 @@
 // time. That machine takes all the remaining jobs that it can do, so its cost is settled at once.
 // On each kind of ground, the jobs that are taken are always the lowest ones. Two fleets that have
 // taken the same jobs face the same choices from then on, so only the cheaper is kept.
-import arrays
 import ./access { Job, Load, can_any_do, can_do, is_fleet_for, rental_of, total_area, total_time }
 import ./ordinary { are_ordinary_rates, most_cents, most_face, most_machines, most_time }
 import ./rates { Machine, Rates }
@@ -35,6 +34,10 @@ type Queue { jobs: List<Job>, loads: List<Load> }
 // How many jobs have been taken from the queue for each kind of ground.
 type Progress = [Int; 5]
 
+fn progress_by(count_in: fn(Int) -> Int) -> Progress {
+  [count_in(0), count_in(1), count_in(2), count_in(3), count_in(4)]
+}
+
 // A machine that could be hired, and the jobs that it could take if it were ranked first.
 type Candidate { name: Text, machine: Machine, limits: Progress }
 
@@ -57,7 +60,7 @@ pub fn cheapest(jobs: [Job], rates: Rates) -> List<Text> {
   queues = queues_of(jobs, rates)
   candidates = candidates_for(queues, rates)
   prove queues.size == 5
-  finished: Progress = arrays.filled_by(at => queues[at].jobs.size)
+  finished: Progress = progress_by(at => queues[at].jobs.size)
   var search = Search { fleets: Map(), waiting: Heap() }
   search.keep([0; 5], Fleet { machines: [], cost: 0 })
   loop {
@@ -97,7 +100,7 @@ fn candidates_for(queues: [Queue], rates: Rates) -> List<Candidate> {
 
   rates.equipment.keys().sorted().map(name => {
     machine = rates.equipment[name]
-    Candidate { name, machine, limits: arrays.filled_by(at => queues[at].count_within(machine)) }
+    Candidate { name, machine, limits: progress_by(at => queues[at].count_within(machine)) }
   })
 }
 
@@ -198,7 +201,7 @@ fn Search.extend(
     invariant has_grown(self, old self)
     invariant every done in candidates[..tried] { has_tried(done, before, self) }
 
-    after: Progress = arrays.filled_by(at => max(before[at], next.limits[at]))
+    after: Progress = progress_by(at => max(before[at], next.limits[at]))
     if after == before { continue }
 
     proof adding_a_machine(fleet.machines, before, next, after, queues, rates)
