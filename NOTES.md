@@ -1,7 +1,10 @@
 # Notes
 
 ## Open questions about the spec
-None. The owner has settled the earlier ones, and the answers are among the rules below.
+- What if a strip names a machine that can't reach its top or can't stand on its ground? The ticket says
+  that the strip is painted from it, which rule 1 forbids, and rule 9 forbids using anything else. So
+  the wall is refused, with the strip's number and the name, even if the strip is within reach on foot.
+  A strip with nothing to paint sends nobody up, so it may name any machine in the rates.
 
 ## Rules that must always hold
 1. Nobody is sent up equipment that can't reach the top of the strip or can't stand on its ground. If
@@ -13,7 +16,8 @@ None. The owner has settled the earlier ones, and the answers are among the rule
 6. Budgets are comparable: the same wall costs the same, however it's cut into strips.
 7. Every machine is booked for at least its working days, and no mix of its rates covers them for less.
 8. Giving a machine a weekly or monthly rate that it lacked never raises a total, and renaming a
-   machine never changes one.
+   machine, in the rates and in the strips that name it, never changes one.
+9. No budget has a strip painted from anything but the machine that it names.
 
 ## Other rules
 - Amounts are added up exactly, and rounded once for each item: money to the nearest cent, with a half
@@ -28,13 +32,18 @@ None. The owner has settled the earlier ones, and the answers are among the rule
   if it comes to $0.00.
 - A rental that's booked only by the day reads like `14 days`. Any other reads like
   `27 days as 1 month + 1 week + 2 days`, leaving out periods with none.
-- Machines are chosen by ranking them all, with each strip that needs one going to the first that
-  reaches it and stands on its ground. The ranking is the one that costs least in rent, delivery and
-  setup together.
+- A strip that names a machine is painted from it, even if another is cheaper or it's within reach on
+  foot. The machine has one rental for all of its strips, named or not.
+- A name has to match one in the rates exactly, or the wall is refused, even if the strip has nothing
+  to paint.
+- For the other strips, machines are chosen by ranking them all, with each strip that needs one going
+  to the first that reaches it and stands on its ground. The ranking is the one that costs least in
+  rent, delivery and setup together, for the whole wall. So those strips may use the spare time of a
+  machine that's named, and needn't.
 - If several rankings cost the same, any may be used. Which one doesn't depend on how the wall is cut,
   or on the order of the strips or the equipment.
 - The search is exact, and there's no limit on the equipment. Thirty strips with 200 machines take
-  under a second, and far larger searches may be slow.
+  under a second, however many name one, and far larger searches may be slow.
 - A wall may be refused as too large if any cost that's tried would overflow, even for a machine or a
   period that wouldn't be booked. That takes a price far beyond any real one.
 - A permit is needed for all work on a strip above a sidewalk, even from a ladder or on foot. There's
@@ -46,7 +55,7 @@ None. The owner has settled the earlier ones, and the answers are among the rule
 - Paint is counted as one product, and not by color.
 - The artist's fee pays for the painting and coating. Other labor belongs in the cost of preparation.
 - Equipment has to reach a strip's full height, even if there's an unpainted window at the top.
-- A strip that's all unpainted needs no equipment and no permit.
+- A strip that's all unpainted needs no equipment and no permit, and hires nothing by naming a machine.
 - Openings have no position. Each must be no wider or taller than its strip, and together they can't
   exceed its area. So two 6 by 6 windows are accepted in a 10 by 10 strip, though they'd overlap.
   Describe one that crosses two strips as a part in each.
