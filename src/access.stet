@@ -18,6 +18,9 @@ pub data Job {
   minutes: Minutes,
 }
 
+// A job, and the machine that its strip names. They're kept apart because a budget shows the job.
+pub data Request { job: Job, machine: Text? }
+
 pub data Assignment { job: Job, access: Access }
 
 // The work that's done from one machine.
@@ -72,10 +75,24 @@ internal fn Job.needs_machine(self, rates: Rates) -> Bool {
   @painted_sq_ft > 0 and @height > rates.reach_on_foot
 }
 
-internal fn Job.check_reachable(self, rates: Rates) {
+fn Job.check_reachable(self, rates: Rates) {
   if @needs_machine(rates) and not rates.equipment.any((_, machine) => can_do(machine, self)) {
     fail Problem.out_of_reach(@height, @ground)
   }
+}
+
+// A machine that's named has to be as safe as one that's chosen, unless nobody will go up it.
+internal fn Request.check(self, rates: Rates) {
+  name = @machine else return @job.check_reachable(rates)
+  machine = rates.equipment.get(name) else fail Problem.unknown_machine(name)
+  if @job.painted_sq_ft == 0 { return }
+  if @job.height > machine.reach { fail Problem.machine_too_short(name, @job.height) }
+  if not machine.stands_on.has(@job.ground) { fail Problem.machine_cant_stand(name, @job.ground) }
+}
+
+// The jobs whose machines are left to be chosen.
+pub fn unnamed_jobs(requests: [Request]) -> List<Job> {
+  requests.filter(request => request.machine is none).map(request => request.job)
 }
 
 // This is worded from the strip and the rates alone, and shares nothing with the code that chooses.
@@ -95,6 +112,18 @@ pub spec fn is_within_reach(strip: Strip, rates: Rates) -> Bool {
     or any name, _ in rates.equipment { is_safe(:machine(name), strip, rates) }
 }
 
+// A strip that names a machine is painted from that and nothing else, if it's painted at all.
+pub spec fn is_as_named(access: Access, strip: Strip) -> Bool {
+  name = strip.machine else return true
+  if area_to_paint(strip) == 0 { access == :nothing_to_paint } else { access == :machine(name) }
+}
+
+// The machine that the strip names is in the rates, and is safe for whatever there is to paint.
+pub spec fn names_no_wrong_machine(strip: Strip, rates: Rates) -> Bool {
+  name = strip.machine else return true
+  rates.equipment.has(name) and (area_to_paint(strip) == 0 or is_safe(:machine(name), strip, rates))
+}
+
 pub spec fn is_job_for(job: Job, strip: Strip, rates: Rates) -> Bool {
   job.width == strip.width
     and job.height == strip.height
@@ -105,6 +134,10 @@ pub spec fn is_job_for(job: Job, strip: Strip, rates: Rates) -> Bool {
 
 pub spec fn are_jobs_for(jobs: [Job], strips: [Strip], rates: Rates) -> Bool {
   jobs.size == strips.size and every at, strip in strips { is_job_for(jobs[at], strip, rates) }
+}
+
+pub spec fn is_request_for(request: Request, strip: Strip, rates: Rates) -> Bool {
+  is_job_for(request.job, strip, rates) and request.machine == strip.machine
 }
 
 // A job takes time just when there's something to paint.
@@ -129,32 +162,50 @@ pub spec fn can_any_do(names: [Text], job: Job, rates: Rates) -> Bool {
   }
 }
 
-// Gives each job to the first machine in the fleet that can do it.
-pub fn assign(jobs: [Job], fleet: [Text], rates: Rates) -> List<Assignment> {
-  proved require is_fleet_for(fleet, jobs, rates) and every job in jobs { takes_time(job) }
+// The machine that's named can do the job, or if none is, one of the fleet can.
+pub spec fn can_be_met(request: Request, fleet: [Text], rates: Rates) -> Bool {
+  job = request.job
+  name = request.machine else return not job.needs_machine(rates) or can_any_do(fleet, job, rates)
+  rates.equipment.get(name) is some(machine) and (job.painted_sq_ft == 0 or can_do(machine, job))
+}
+
+// Gives each job to the machine that's named, or else to the first in the fleet that can do it.
+pub fn assign(requests: [Request], fleet: [Text], rates: Rates) -> List<Assignment> {
+  proved require every name in fleet { rates.equipment.has(name) }
+  proved require every request in requests {
+    takes_time(request.job) and can_be_met(request, fleet, rates)
+  }
+
   claim never panics
-  claim result.size == jobs.size and every at, job in jobs { result[at].job == job }
+  claim result.size == requests.size
+    and every at, request in requests { result[at].job == request.job }
   claim every strip in result {
     if strip.access is :machine(_) { strip.job.painted_sq_ft != 0 }
   }
 
-  claim every at, job in jobs {
+  claim every at, request in requests {
     every strip: Strip {
-      if is_job_for(job, strip, rates) { is_safe(result[at].access, strip, rates) }
+      if is_request_for(request, strip, rates) {
+        is_safe(result[at].access, strip, rates) and is_as_named(result[at].access, strip)
+      }
     }
   }
 
-  jobs.map(job => Assignment { job, access: access_to(job, fleet, rates) })
+  requests.map(request => Assignment { job: request.job, access: access_to(request, fleet, rates) })
 }
 
-fn access_to(job: Job, fleet: [Text], rates: Rates) -> Access {
-  proved require takes_time(job) and every name in fleet { rates.equipment.has(name) }
-  proved require if job.needs_machine(rates) { can_any_do(fleet, job, rates) }
+fn access_to(request: Request, fleet: [Text], rates: Rates) -> Access {
+  proved require takes_time(request.job) and every name in fleet { rates.equipment.has(name) }
+  proved require can_be_met(request, fleet, rates)
   claim every strip: Strip {
-    if is_job_for(job, strip, rates) { is_safe(result, strip, rates) }
+    if is_request_for(request, strip, rates) {
+      is_safe(result, strip, rates) and is_as_named(result, strip)
+    }
   }
 
+  job = request.job
   if job.painted_sq_ft == 0 { return :nothing_to_paint }
+  if request.machine is some(named) { return :machine(named) }
   if job.height <= rates.reach_on_foot { return :on_foot }
 
   name = fleet.first_where(name => can_do(rates.equipment[name], job))

@@ -1,8 +1,9 @@
 // Prices a wall at the given rates. The claims on `estimate` are the library's guarantees.
 import json { Json }
 import ./access {
-  Assignment, Rental, assign, cents_charged, is_billed_once, is_booked_at_best, is_job_for,
-  is_no_credit, is_rented_for_its_work, is_safe, is_set_up_for_its_work, rentals_for,
+  Assignment, Rental, assign, cents_charged, is_as_named, is_billed_once, is_booked_at_best,
+  is_job_for, is_no_credit, is_rented_for_its_work, is_safe, is_set_up_for_its_work, rentals_for,
+  unnamed_jobs,
 }
 import ./fleet
 import ./ordinary {
@@ -142,6 +143,18 @@ pub fn estimate(wall: Wall, rates: Rates) -> Budget {
       and every at, strip in wall.strips { is_safe(result.strips[at].access, strip, rates) }
   }
 
+  // A strip that names a machine is painted from no other, and that machine is paid for.
+  claim if succeeds {
+    result.strips.size == wall.strips.size
+      and every at, strip in wall.strips { is_as_named(result.strips[at].access, strip) }
+  }
+
+  claim if succeeds {
+    every strip in wall.strips {
+      if strip.machine is some(name) and area_to_paint(strip) > 0 { result.items.rentals.has(name) }
+    }
+  }
+
   // Machines and the permit are paid for once, and their days are just those that their work takes.
   claim if succeeds { is_billed_once(result.items.rentals, result.strips, rates) }
   claim if succeeds {
@@ -223,14 +236,14 @@ pub fn estimate(wall: Wall, rates: Rates) -> Budget {
     result.total.units == result.subtotal.units + result.contingency.units
   }
 
-  Survey { whole, jobs } = survey.of(wall, rates)
+  Survey { whole, requests } = survey.of(wall, rates)
   prove if are_ordinary_rates(rates) and is_ordinary_wall(wall.strips) {
     whole.minutes.units <= most_time and 10_000 <= whole.area.units <= most_face
   }
 
-  hired = fleet.cheapest(jobs, rates)
-  strips = assign(jobs, hired, rates)
-  prove strips.map(s => s.job) == jobs
+  ranking = fleet.cheapest(unnamed_jobs(requests), rates)
+  strips = assign(requests, ranking, rates)
+  jobs = strips.map(strip => strip.job)
   prove strips.sum(s => s.job.minutes.units) == whole.minutes.units
   prove strips.sum(s => s.job.painted_sq_ft.units) == whole.area.units
 

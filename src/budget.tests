@@ -152,6 +152,32 @@ test "a strip with nothing to paint needs no equipment, however tall it is" {
   expect budget.per_sq_ft is none
 }
 
+test "a named machine has to reach the top of its strip, even if another could" {
+  strip = Strip { ..brick_strip(10, 12), machine: "ladder" }
+  expect access_in(priced([strip])) == [:machine("ladder")]
+  expect priced([strip, Strip { ..strip, height: 12.01 }]) fails StripError {
+    strip: 2,
+    problem: :machine_too_short("ladder", 12.01),
+  }
+}
+
+test "a named machine has to stand on its strip's ground, even within reach on foot" {
+  strip = Strip { ..brick_strip(10, each(5, 20), :soil), machine: "lift" }
+  expect priced([strip]) fails StripError { strip: 1, problem: :machine_cant_stand("lift", :soil) }
+}
+
+test "a strip with nothing to paint may name any machine in the rates, and no other" {
+  glass = Opening { kind: :window, width: 10, height: 90, painted: false }
+  strip = Strip { ..brick_strip(10, 90, :stairs), openings: [glass] }
+  expect priced([Strip { ..strip, machine: "ladder" }]) == priced([strip])
+
+  name: Text = each("crane", "Ladder", "ladder ", "")
+  expect priced([Strip { ..strip, machine: name }]) fails StripError {
+    strip: 1,
+    problem: :unknown_machine(name),
+  }
+}
+
 test "strips that share a machine share its delivery and its days" {
   // Each of the tall strips takes a day and a half.
   budget = priced([brick_strip(4, 30), brick_strip(10, 5), brick_strip(4, 30)])

@@ -256,7 +256,12 @@ test "any numbers at all give a budget that isn't negative, or a refusal" (
   var prices = any_rates
   prices.surfaces[strip.surface] = surface
   prices.details[strip.detail] = detail
-  prices.equipment["fits"] = Machine { ..machine, reach: strip.height, stands_on: [strip.ground] }
+  prices.equipment[strip.machine else "fits"] = Machine {
+    ..machine,
+    reach: strip.height,
+    stands_on: [strip.ground],
+  }
+
   strips: Strips = [Strip { ..strip, openings: [] }, strip]
   priced = estimate(Wall { name: "Wall", strips }, prices) catch e {
     expect e is TooLarge(_) | StripError(StripError { strip: 2, problem: :openings_dont_fit })

@@ -1,6 +1,6 @@
 // Goes along a wall, adding up its work and refusing any strip that can't be painted.
 import ./access {
-  Job, are_jobs_for, is_fleet_for, is_job_for, is_within_reach, takes_time, total_area, total_time,
+  Job, Request, can_be_met, is_request_for, is_within_reach, names_no_wrong_machine, takes_time,
 }
 import ./ordinary { are_ordinary_rates, face_of, is_ordinary_wall, is_ordinary_work, most_face }
 import ./rates { Rates }
@@ -10,8 +10,8 @@ import ./work {
   time_needed,
 }
 
-// There's one job for each strip, in order.
-pub data Survey { whole: Work, jobs: List<Job> }
+// There's one request for each strip, in order.
+pub data Survey { whole: Work, requests: List<Request> }
 
 spec fn has_needs_of(whole: Work, strips: [Strip], rates: Rates) -> Bool {
   whole.area.units == strips.sum(strip => area_to_paint(strip))
@@ -28,6 +28,7 @@ pub spec fn can_be_painted(strip: Strip, rates: Rates) -> Bool {
     and rates.details.has(strip.detail)
     and openings_fit(strip)
     and is_within_reach(strip, rates)
+    and names_no_wrong_machine(strip, rates)
 }
 
 spec fn has_problem(strip: Strip, problem: Problem, rates: Rates) -> Bool {
@@ -39,6 +40,17 @@ spec fn has_problem(strip: Strip, problem: Problem, rates: Rates) -> Bool {
     :openings_dont_fit => not openings_fit(strip)
     :out_of_reach(height, ground) =>
       height == strip.height and ground == strip.ground and not is_within_reach(strip, rates)
+    :unknown_machine(name) => strip.machine == name and not rates.equipment.has(name)
+    :machine_too_short(name, height) => strip.machine == name
+      and height == strip.height
+      and area_to_paint(strip) > 0
+      and rates.equipment.get(name) is some(machine)
+      and machine.reach < height
+    :machine_cant_stand(name, ground) => strip.machine == name
+      and ground == strip.ground
+      and area_to_paint(strip) > 0
+      and rates.equipment.get(name) is some(machine)
+      and not machine.stands_on.has(ground)
   }
 }
 
@@ -60,23 +72,35 @@ pub fn of(wall: Wall, rates: Rates) -> Survey {
     has_needs_of(result.whole, wall.strips, rates) and is_not_negative(result.whole)
   }
 
-  claim if succeeds { is_fleet_for(rates.equipment.keys(), result.jobs, rates) }
-  claim if succeeds { are_jobs_for(result.jobs, wall.strips, rates) }
   claim if succeeds {
-    every job in result.jobs { takes_time(job) }
+    every request in result.requests { can_be_met(request, rates.equipment.keys(), rates) }
+  }
+
+  claim if succeeds {
+    result.requests.size == wall.strips.size
+      and every at, strip in wall.strips { is_request_for(result.requests[at], strip, rates) }
+  }
+
+  claim if succeeds {
+    every request in result.requests { takes_time(request.job) }
   }
 
   spec is_ordinary = are_ordinary_rates(rates)
     and is_ordinary_wall(wall.strips)
     and wall.strips.all(s => can_be_painted(s, rates))
   claim if is_ordinary { succeeds and is_ordinary_work(result.whole, most_face) }
-  claim if succeeds { total_time(result.jobs) == result.whole.minutes.units }
-  claim if succeeds { total_area(result.jobs) == result.whole.area.units }
+  claim if succeeds {
+    result.requests.sum(r => r.job.minutes.units) == result.whole.minutes.units
+  }
 
-  var whole = Work {}, jobs = List<Job>()
+  claim if succeeds {
+    result.requests.sum(r => r.job.painted_sq_ft.units) == result.whole.area.units
+  }
+
+  var whole = Work {}, requests = List<Request>()
   for at, strip in wall.strips {
-    invariant jobs.size == at
-      and every done in 0..at { is_job_for(jobs[done], wall.strips[done], rates) }
+    invariant requests.size == at
+      and every done in 0..at { is_request_for(requests[done], wall.strips[done], rates) }
     invariant if is_ordinary {
       is_ordinary_work(whole, wall.strips[..at].sum(s => face_of(s)))
     }
@@ -84,18 +108,18 @@ pub fn of(wall: Wall, rates: Rates) -> Survey {
     prove wall.strips[..at].sum(s => face_of(s)) + face_of(strip)
       <= wall.strips.sum(s => face_of(s))
     prove 0 <= wall.strips[..at].sum(s => face_of(s))
-    (part, job) = of_strip(strip, rates) catch Problem(problem) {
+    (part, request) = of_strip(strip, rates) catch Problem(problem) {
       fail StripError { strip: at + 1, problem }
     }
 
     whole = whole.combined_with(part)
-    jobs.push(job)
+    requests.push(request)
   }
 
-  Survey { whole, jobs }
+  Survey { whole, requests }
 }
 
-fn of_strip(strip: Strip, rates: Rates) -> (Work, Job) {
+fn of_strip(strip: Strip, rates: Rates) -> (Work, Request) {
   claim if succeeds { can_be_painted(strip, rates) }
   claim if fails Problem(problem) { has_problem(strip, problem, rates) }
 
@@ -108,6 +132,7 @@ fn of_strip(strip: Strip, rates: Rates) -> (Work, Job) {
     minutes: part.minutes,
   }
 
-  job.check_reachable(rates)
-  (part, job)
+  request = Request { job, machine: strip.machine }
+  request.check(rates)
+  (part, request)
 }

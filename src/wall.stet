@@ -23,6 +23,7 @@ pub data Strip {
   detail: Text,   // one of the levels of detail in the rates
   ground: Ground,
   openings: List<Opening> = [],
+  machine: Text? = none,  // the equipment in the rates to paint it from, if staff have chosen
 }
 
 pub type Strips = List<Strip> where it.size > 0, "needs at least one strip"
@@ -36,6 +37,9 @@ pub type Problem =
   | unknown_detail(Text)
   | openings_dont_fit
   | out_of_reach(Length, Ground)
+  | unknown_machine(Text)
+  | machine_too_short(Text, Length)
+  | machine_cant_stand(Text, Ground)
 
 // The first strip is number 1.
 pub data StripError { strip: Int, problem: Problem }
@@ -48,6 +52,9 @@ StripError is Shown {
       :openings_dont_fit => "its windows and doors don't fit in it"
       :out_of_reach(height, ground) =>
         "no equipment reaches {amount(height)} ft and stands on {ground.name}"
+      :unknown_machine(name) => "the rates have no equipment called \"{name}\""
+      :machine_too_short(name, height) => "\"{name}\" doesn't reach {amount(height)} ft"
+      :machine_cant_stand(name, ground) => "\"{name}\" can't stand on {ground.name}"
     }
 
     "strip {@strip}: {reason}"

@@ -1,6 +1,6 @@
 // These tests run the real main on a simulated machine.
 import json
-import mural { Booking, Rental, Setup, SquareFeet, Usd }
+import mural { Access, Booking, Length, Opening, Rental, Setup, SquareFeet, Strip, Strips, Usd }
 import server/scenarios { CommandResult, run_command }
 
 const sample_rates: Str = embed "../../examples/rates.json"
@@ -137,6 +137,118 @@ test "a rented week covers 5 working days, unless the rates say otherwise" with 
 test "a budget that was saved with no bookings still opens, as booked by the day" with scenarios {
   with_files(sample_rates, underpass, () => {
     expect json.decode<List<Budget>>(daily_budget) == [budget_printed()]
+  })
+}
+
+// Has the strip of this width name a machine.
+fn naming(machine: Str, wall_json: Str, width: Str) -> Text {
+  wall_json.replace("\{\"width\": {width},", "\{\"machine\": \"{machine}\", \"width\": {width},")
+}
+
+// A strip of simple design on concrete above pavement.
+fn plain_strip(width: Length, height: Length, take machine: Text? = none) -> Strip {
+  Strip { width, height, surface: "concrete", detail: "simple", ground: :pavement, machine }
+}
+
+fn wall_of(take strips: Strips) -> Text { json.encode(Wall { name: "Wall", strips }) }
+
+fn access_in(budget: Budget) -> List<Access> { budget.strips.map(strip => strip.access) }
+
+// The printed rows for equipment, with one space between words.
+fn equipment_printed() -> List<Text> {
+  run_command("rates wall").stdout
+    .lines()
+    .filter(line => ["Rental:", "Delivery:", "Setup:"].any(label => line.starts_with(label)))
+    .map(line => line.words().list().join(" "))
+}
+
+test "a strip is painted from the machine that it names, though it costs more" with scenarios {
+  with_files(yard_rates, naming("step ladder", library, width: "24"), () => {
+    budget = budget_printed()
+    expect access_in(budget) == [:machine("step ladder"), :machine("scissor lift"), :on_foot]
+    expect equipment_printed() == [
+      "Rental: step ladder (ladder) 4 days as 1 week $36.00",
+      "Delivery: step ladder $25.00",
+      "Rental: scissor lift (lift) 14 days as 1 month $950.00",
+      "Delivery: scissor lift $250.00",
+    ]
+    expect budget.total == 27_289.57
+  })
+}
+
+test "a named machine has one rental for all of its strips" with scenarios {
+  with_files(sample_rates, naming("scissor lift", library, width: "24"), () => {
+    budget = budget_printed()
+    expect access_in(budget) == [:machine("scissor lift"), :machine("scissor lift"), :on_foot]
+    expect equipment_printed()
+      == ["Rental: scissor lift (lift) 18 days $2,880.00", "Delivery: scissor lift $250.00"]
+    expect budget.total == 29_345.47
+  })
+}
+
+test "a named machine has one booking and one setup for all of its strips" with scenarios {
+  with_files(yard_rates, naming("frame scaffold", underpass, width: "80"), () => {
+    budget = budget_printed()
+    expect access_in(budget) == [:machine("frame scaffold"), :machine("frame scaffold")]
+    expect equipment_printed() == [
+      "Rental: frame scaffold (scaffold) 20 days as 1 month $640.00",
+      "Delivery: frame scaffold $300.00",
+      "Setup: frame scaffold 1,532 sq ft $3,830.00",
+    ]
+    expect budget.total == 34_656.82
+  })
+}
+
+test "a strip within reach on foot is painted from the machine that it names" with scenarios {
+  with_files(yard_rates, naming("frame scaffold", library, width: "12.5"), () => {
+    budget = budget_printed()
+    expect access_in(budget)
+      == [:machine("scissor lift"), :machine("scissor lift"), :machine("frame scaffold")]
+    expect equipment_printed().last_items(3) == [
+      "Rental: frame scaffold (scaffold) 1 day $85.00",
+      "Delivery: frame scaffold $300.00",
+      "Setup: frame scaffold 62.5 sq ft $156.25",
+    ]
+    expect budget.total == 27_817.85
+  })
+}
+
+test "two strips that are alike may name different machines" with scenarios {
+  wall = wall_of([plain_strip(10, 10, "step ladder"), plain_strip(10, 10, "scissor lift")])
+  with_files(yard_rates, wall, () => {
+    budget = budget_printed()
+    expect access_in(budget) == [:machine("step ladder"), :machine("scissor lift")]
+    expect budget.items.rentals.values().map(rental => rental.days) == [1, 1]
+    expect budget.total == 3554.10
+  })
+}
+
+test "a strip with nothing to paint hires nothing by naming it" with scenarios {
+  door = Opening { kind: :door, width: 10, height: 10, painted: false }
+  doorway = Strip { ..plain_strip(10, 10, "boom lift"), openings: [door] }
+  with_files(yard_rates, wall_of([plain_strip(10, 10), doorway]), () => {
+    budget = budget_printed()
+    expect access_in(budget) == [:machine("step ladder"), :nothing_to_paint]
+    expect budget.items.rentals.keys() == ["step ladder"] and budget.total == 1641.75
+  })
+}
+
+test "naming the machine that a strip gets anyway changes no byte of the output" with scenarios {
+  command = each("rates wall", "--json rates wall")
+  with_files(yard_rates, naming("frame scaffold", underpass, width: "14"), () => {
+    expect run_command(command) == run_command(command.replace("wall", "underpass"))
+  })
+}
+
+test "a machine that's unknown or unsafe is refused, with the strip and the name" with scenarios {
+  (machine, message) = each(
+    ("crane", `the rates have no equipment called "crane"`),
+    ("Scissor Lift", `the rates have no equipment called "Scissor Lift"`),
+    ("step ladder", `"step ladder" doesn't reach 28 ft`),
+    ("boom lift", `"boom lift" can't stand on sidewalk`),
+  )
+  with_files(each(sample_rates, yard_rates), naming(machine, library, width: "30"), () => {
+    expect run_command("rates wall") == refused("wall: strip 2: {message}")
   })
 }
 
