@@ -95,6 +95,32 @@ pub fn unnamed_jobs(requests: [Request]) -> List<Job> {
   requests.filter(request => request.machine is none).map(request => request.job)
 }
 
+// The work that each machine has because strips name it.
+pub fn named_loads(requests: [Request]) -> Map<Text, Load> {
+  proved require every request in requests { takes_time(request.job) }
+  claim if succeeds {
+    every _, load in result { load.minutes >= 0 and load.area >= 0 }
+  }
+
+  claim if requests.sum(r => r.job.minutes.units) <= most_time
+      and requests.sum(r => r.job.painted_sq_ft.units) <= most_face {
+    succeeds and every _, load in result { is_ordinary_load(load) }
+  }
+
+  var loads = Map<Text, Load>()
+  for request in requests {
+    name = request.machine else continue
+    edit load = loads.get_or_insert(name, Load {})
+    load = load.with_job(request.job)
+  }
+
+  loads
+}
+
+pub spec fn is_ordinary_load(load: Load) -> Bool {
+  load.minutes.units <= most_time and load.area.units <= most_face
+}
+
 // This is worded from the strip and the rates alone, and shares nothing with the code that chooses.
 pub spec fn is_safe(access: Access, strip: Strip, rates: Rates) -> Bool {
   match access {
@@ -378,8 +404,8 @@ pub fn rental_of(machine: Machine, load: Load, rates: Rates) -> Rental {
     are_days_for(result.days, load.minutes.units, rates.hours_per_day)
   }
 
-  claim if load.minutes.units <= 5 * most_time
-      and load.area.units <= 5 * most_face
+  claim if load.minutes.units <= 6 * most_time
+      and load.area.units <= 6 * most_face
       and rates.hours_per_day >= 1
       and is_ordinary_machine(machine) {
     succeeds and cents_charged(result) <= most_cents
@@ -403,8 +429,8 @@ fn setup_of(machine: Machine, area: SquareFeet) -> Setup? {
     is_setup_for(result, area.units, machine) and (result?.cost else 0) >= 0
   }
 
-  claim if area.units <= 5 * most_face and is_ordinary_machine(machine) {
-    succeeds and (result?.cost.units else 0) <= 5000 * most_face
+  claim if area.units <= 6 * most_face and is_ordinary_machine(machine) {
+    succeeds and (result?.cost.units else 0) <= 6000 * most_face
   }
 
   if machine.setup_per_sq_ft == 0 { return none }

@@ -2,8 +2,8 @@
 import json { Json }
 import ./access {
   Assignment, Rental, assign, cents_charged, is_as_named, is_billed_once, is_booked_at_best,
-  is_job_for, is_no_credit, is_rented_for_its_work, is_safe, is_set_up_for_its_work, rentals_for,
-  unnamed_jobs,
+  is_job_for, is_no_credit, is_rented_for_its_work, is_safe, is_set_up_for_its_work, named_loads,
+  rentals_for, unnamed_jobs,
 }
 import ./fleet
 import ./ordinary {
@@ -241,7 +241,7 @@ pub fn estimate(wall: Wall, rates: Rates) -> Budget {
     whole.minutes.units <= most_time and 10_000 <= whole.area.units <= most_face
   }
 
-  ranking = fleet.cheapest(unnamed_jobs(requests), rates)
+  ranking = fleet.cheapest(unnamed_jobs(requests), named_loads(requests), rates)
   strips = assign(requests, ranking, rates)
   jobs = strips.map(strip => strip.job)
   prove strips.sum(s => s.job.minutes.units) == whole.minutes.units

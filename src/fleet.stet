@@ -8,7 +8,12 @@
 // time. That machine takes all the remaining jobs that it can do, so its cost is settled at once.
 // On each kind of ground, the jobs that are taken are always the lowest ones. Two fleets that have
 // taken the same jobs face the same choices from then on, so only the cheaper is kept.
-import ./access { Job, Load, can_any_do, can_do, is_fleet_for, rental_of, total_area, total_time }
+//
+// The work of a strip that names its machine is paid for whatever the ranking. So a fleet's cost is
+// just what it adds to that, which is nothing for a job that fits in a named machine's spare time.
+import ./access {
+  Job, Load, can_any_do, can_do, is_fleet_for, is_ordinary_load, rental_of, total_area, total_time,
+}
 import ./ordinary { are_ordinary_rates, most_cents, most_face, most_machines, most_time }
 import ./rates { Machine, Rates }
 import ./units { Usd, plus }
@@ -39,26 +44,36 @@ fn progress_by(count_in: fn(Int) -> Int) -> Progress {
 }
 
 // A machine that could be hired, and the jobs that it could take if it were ranked first.
-type Candidate { name: Text, machine: Machine, limits: Progress }
+type Candidate {
+  name: Text,
+  machine: Machine,
+  limits: Progress,
+  named: Load,      // the work of the strips that name it
+  named_cost: Usd,  // what it costs for that work alone
+}
 
 type Fleet { machines: List<Text>, cost: Usd }
 
 // The cheapest fleet that's known for each Progress, and which of them haven't been extended yet.
 type Search { fleets: Map<Progress, Fleet>, waiting: Heap<Progress> }
 
-// Returns the names of the machines to hire, in the order of their ranking.
-pub fn cheapest(jobs: [Job], rates: Rates) -> List<Text> {
+// Returns the names of the machines that get these jobs, in the order of their ranking. `named` is
+// the work that machines have already, from other strips.
+pub fn cheapest(jobs: [Job], named: Map<Text, Load>, rates: Rates) -> List<Text> {
+  proved require every _, load in named { load.minutes >= 0 and load.area >= 0 }
   proved require every job in jobs { job.minutes >= 0 and job.painted_sq_ft >= 0 }
   proved require is_fleet_for(rates.equipment.keys(), jobs, rates)
   claim never panics
   claim if succeeds { is_fleet_for(result, jobs, rates) }
 
-  spec is_ordinary =
-    are_ordinary_rates(rates) and total_time(jobs) <= most_time and total_area(jobs) <= most_face
+  spec is_ordinary = are_ordinary_rates(rates)
+    and total_time(jobs) <= most_time
+    and total_area(jobs) <= most_face
+    and every _, load in named { is_ordinary_load(load) }
   claim if is_ordinary { succeeds }
 
   queues = queues_of(jobs, rates)
-  candidates = candidates_for(queues, rates)
+  candidates = candidates_for(queues, named, rates)
   prove queues.size == 5
   finished: Progress = progress_by(at => queues[at].jobs.size)
   var search = Search { fleets: Map(), waiting: Heap() }
@@ -91,16 +106,29 @@ pub fn cheapest(jobs: [Job], rates: Rates) -> List<Text> {
 fn is_earlier(a: Progress, b: Progress) -> Bool { a < b }
 
 // They're sorted by name, so that a tie doesn't depend on the order of the equipment in the rates.
-fn candidates_for(queues: [Queue], rates: Rates) -> List<Candidate> {
+fn candidates_for(queues: [Queue], named: Map<Text, Load>, rates: Rates) -> List<Candidate> {
   proved require queues.size == 5
-  claim every candidate in result { is_listed(candidate, queues, rates) }
-  claim every name, _ in rates.equipment {
-    any candidate in result { candidate.name == name }
+  proved require every _, load in named { load.minutes >= 0 and load.area >= 0 }
+  claim if succeeds {
+    every candidate in result { is_listed(candidate, queues, rates) }
+  }
+
+  claim if succeeds {
+    every name, _ in rates.equipment {
+      any candidate in result { candidate.name == name }
+    }
   }
 
   rates.equipment.keys().sorted().map(name => {
     machine = rates.equipment[name]
-    Candidate { name, machine, limits: progress_by(at => queues[at].count_within(machine)) }
+    load = named.get(name) else Load {}
+    Candidate {
+      name,
+      machine,
+      limits: progress_by(at => queues[at].count_within(machine)),
+      named: load,
+      named_cost: if load.minutes == 0 { 0 } else { rental_of(machine, load, rates).cost() },
+    }
   })
 }
 
@@ -205,11 +233,15 @@ fn Search.extend(
     if after == before { continue }
 
     proof adding_a_machine(fleet.machines, before, next, after, queues, rates)
-    load = load_between(before, after, queues)
-    cost = plus(fleet.cost, rental_of(next.machine, load, rates).cost())
+    cost = plus(fleet.cost, next.cost_of_adding(load_between(before, after, queues), rates))
     if @fleets.get(after) is some(known) and known.cost <= cost { continue }
     @keep(after, Fleet { machines: fleet.machines + [next.name], cost })
   }
+}
+
+fn Candidate.cost_of_adding(self, more: Load, rates: Rates) -> Usd {
+  load = Load { minutes: plus(@named.minutes, more.minutes), area: plus(@named.area, more.area) }
+  rental_of(@machine, load, rates).cost() - @named_cost
 }
 
 fn load_between(before: Progress, after: Progress, queues: [Queue]) -> Load {

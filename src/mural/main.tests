@@ -213,6 +213,17 @@ test "a strip within reach on foot is painted from the machine that it names" wi
   })
 }
 
+test "a strip uses the spare time of a named machine, if it fits in that" with scenarios {
+  (width, machine, total) = each((5, "boom lift", Usd(2419.45)), (7, "step ladder", Usd(2737.35)))
+  wall = wall_of([plain_strip(2, 20, "boom lift"), plain_strip(Length(width), 10)])
+  with_files(yard_rates, wall, () => {
+    budget = budget_printed()
+    expect access_in(budget) == [:machine("boom lift"), :machine(machine)]
+    expect budget.items.rentals.all((_, rental) => rental.days == 1)
+    expect budget.items.rentals["boom lift"].rent == 420 and budget.total == total
+  })
+}
+
 test "two strips that are alike may name different machines" with scenarios {
   wall = wall_of([plain_strip(10, 10, "step ladder"), plain_strip(10, 10, "scissor lift")])
   with_files(yard_rates, wall, () => {
