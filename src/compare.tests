@@ -3,7 +3,9 @@ import random
 import ./budget { Budget, estimate }
 import ./rates { Rates }
 import ./samples { brick_strip, round_rates }
-import ./sketches { PeriodSketch, RatesSketch, StripSketch, StripSketches, rates_from, wall_from }
+import ./sketches {
+  PeriodSketch, RatesSketch, StripSketch, StripSketches, each_wall_from, rates_from, wall_from,
+}
 import ./wall { Opening, Strip, Wall }
 
 // A cut is placed by a number of hundredths of a foot, which wraps around if it's past the end.
@@ -35,10 +37,15 @@ test "cutting the strips anywhere and shuffling them changes nothing but the lis
   seed: u64,
   terms: RatesSketch,
 ) {
-  var pieces = strips.flat_map(sketch => pieces_of(sketch, cuts)), rng = random.new(seed)
-  rng.shuffle(edit pieces)
   prices = rates_from(terms, has_crane: true)
-  whole = wall_from(strips)
+  whole = each_wall_from(strips, prices)
+  var pieces = List<Strip>(), rng = random.new(seed)
+  for at, sketch in strips {
+    machine = whole.strips[at].machine
+    pieces.append(pieces_of(sketch, cuts).map(piece => Strip { ..piece, machine }))
+  }
+
+  rng.shuffle(edit pieces)
   cut = Wall { ..whole, strips: pieces }
   expect_same_but_for_strips(estimate(cut, prices), estimate(whole, prices))
 }
@@ -63,7 +70,8 @@ test "the order of the equipment in the rates changes nothing" (
   var names = prices.equipment.keys(), rng = random.new(seed)
   rng.shuffle(edit names)
   shuffled = Rates { ..prices, equipment: Map.of(names, name => (name, prices.equipment[name])) }
-  expect estimate(wall_from(strips), shuffled) == estimate(wall_from(strips), prices)
+  mural = each_wall_from(strips, prices)
+  expect estimate(mural, shuffled) == estimate(mural, prices)
 }
 
 test "renaming the machines never changes the total" (
@@ -72,11 +80,18 @@ test "renaming the machines never changes the total" (
   seed: u64,
 ) {
   prices = rates_from(terms, has_crane: true)
-  var machines = prices.equipment.values(), rng = random.new(seed)
-  rng.shuffle(edit machines)
-  var renamed = Rates { ..prices, equipment: Map() }
-  for at, machine in machines { renamed.equipment["number {at}"] = machine }
-  expect estimate(wall_from(strips), renamed).total == estimate(wall_from(strips), prices).total
+  mural = each_wall_from(strips, prices)
+  var names = prices.equipment.keys(), rng = random.new(seed)
+  rng.shuffle(edit names)
+  var renamed = Rates { ..prices, equipment: Map() }, reworded = copy mural
+  for at, name in names {
+    renamed.equipment["number {at}"] = prices.equipment[name]
+    for edit strip in reworded.strips {
+      if strip.machine == name { strip.machine = "number {at}" }
+    }
+  }
+
+  expect estimate(reworded, renamed).total == estimate(mural, prices).total
 }
 
 test "giving a machine a weekly or monthly rate that it lacked never raises the total" (
@@ -86,7 +101,7 @@ test "giving a machine a weekly or monthly rate that it lacked never raises the 
   is_weekly: Bool,
 ) {
   prices = rates_from(terms, has_crane: true)
-  mural = wall_from(strips)
+  mural = each_wall_from(strips, prices)
   for name, machine in prices.equipment {
     var before = copy prices, after = copy prices
     if is_weekly {
@@ -119,5 +134,8 @@ test "leaving one more opening unpainted never raises the total" (
   }
 
   prices = rates_from(terms, has_crane: true)
-  expect estimate(wall_from(barer), prices).total <= estimate(wall_from(strips), prices).total
+  mural = each_wall_from(strips, prices)
+  var changed = wall_from(barer)
+  for at, edit strip in changed.strips { strip.machine = mural.strips[at].machine }
+  expect estimate(changed, prices).total <= estimate(mural, prices).total
 }

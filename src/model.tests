@@ -6,7 +6,7 @@ import ./budget { Budget, Items, estimate }
 import ./permit { Permit }
 import ./rates { Detail, Machine, Product, Rates, Surface, WorkingWeek }
 import ./samples { round_rates }
-import ./sketches { RatesSketch, StripSketches, rates_from, wall_from }
+import ./sketches { RatesSketch, StripSketches, named_wall_from, rates_from, wall_from }
 import ./supplies { Purchase }
 import ./units { Minutes, Price, SquareFeet, TooLarge, Usd }
 import ./wall { Problem, Strip, StripError, Strips, Wall }
@@ -34,6 +34,7 @@ fn days_for(strips: [Strip], rates: Rates) -> Int {
 // Returns none if the strip needs a machine, and none of those that are ranked will do.
 fn access_with(ranking: [Text], strip: Strip, rates: Rates) -> Access? {
   if area(strip) == 0 { return :nothing_to_paint }
+  if strip.machine is some(named) { return :machine(named) }
   if strip.height <= rates.reach_on_foot { return :on_foot }
 
   :machine(try ranking.first_where(name => {
@@ -203,16 +204,31 @@ fn budget_with(plan: Plan, mural: Wall, rates: Rates) -> Budget {
   }
 }
 
+fn problem_with(strip: Strip, rates: Rates) -> Problem? {
+  if strip.machine is some(name) {
+    machine = rates.equipment.get(name) else return :unknown_machine(name)
+    if area(strip) > 0 and machine.reach < strip.height {
+      return :machine_too_short(name, strip.height)
+    }
+
+    if area(strip) > 0 and not machine.stands_on.has(strip.ground) {
+      return :machine_cant_stand(name, strip.ground)
+    }
+  }
+
+  if access_with(rates.equipment.keys(), strip, rates) is not none { return none }
+  :out_of_reach(strip.height, strip.ground)
+}
+
 fn expect_as_modeled(mural: Wall, prices: Rates) {
-  everything = prices.equipment.keys()
-  if mural.strips.find_where(strip => access_with(everything, strip, prices) is none) is some(at) {
-    problem = Problem.out_of_reach(mural.strips[at].height, mural.strips[at].ground)
+  for at, strip in mural.strips {
+    problem = problem_with(strip, prices) else continue
     _ = estimate(mural, prices) catch StripError(refusal) {
       expect refusal == StripError { strip: at + 1, problem }
       return
     }
 
-    panic("strip {at + 1} is out of reach, and yet the wall got a budget")
+    panic("strip {at + 1} can't be painted, and yet the wall got a budget")
   }
 
   priced = estimate(mural, prices)
@@ -228,6 +244,26 @@ test "every item and every strip's machine match the model" (
   has_crane: Bool,
 ) {
   expect_as_modeled(wall_from(strips), rates_from(terms, has_crane))
+}
+
+test "they match it when strips name machines that are safe for them" (
+  strips: StripSketches,
+  terms: RatesSketch,
+) {
+  prices = rates_from(terms, has_crane: true)
+  expect_as_modeled(named_wall_from(strips, prices), prices)
+}
+
+test "they match it when strips name any machine, or one that isn't in the rates" (
+  strips: StripSketches,
+  terms: RatesSketch,
+  has_crane: Bool,
+) {
+  prices = rates_from(terms, has_crane)
+  names = prices.equipment.keys() + ["The Crane"]
+  var mural = wall_from(strips)
+  for at, edit strip in mural.strips { strip.machine = strips[at].pick_from(names) }
+  expect_as_modeled(mural, prices)
 }
 
 // A price of -1 stands for none. These reach every tie between days, weeks and months.

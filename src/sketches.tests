@@ -30,6 +30,7 @@ pub data StripSketch {
   is_brick: Bool,
   is_simple: Bool,
   ground: Ground,
+  pick: u8?,  // which machine it names, in a wall that has names
 }
 
 pub type StripSketches = List<StripSketch> where 1 <= it.size <= 8
@@ -68,6 +69,32 @@ pub fn StripSketch.between(self, from: Int, to: Int) -> Strip {
 
 pub fn wall_from(sketches: StripSketches) -> Wall {
   Wall { name: "Wall", strips: sketches.map(sketch => sketch.between(0, sketch.width())) }
+}
+
+// The name that the sketch picks from these, which wraps around if it's past the end.
+pub fn StripSketch.pick_from(self, names: [Text]) -> Text? {
+  if names.is_empty() { return none }
+  names[Int(try @pick) % names.size]
+}
+
+// The same wall, where some strips name a machine that's safe for them.
+pub fn named_wall_from(sketches: StripSketches, rates: Rates) -> Wall {
+  var mural = wall_from(sketches)
+  for at, edit strip in mural.strips {
+    safe = rates.equipment.keys().filter(name => {
+      machine = rates.equipment[name]
+      machine.reach >= strip.height and machine.stands_on.has(strip.ground)
+    })
+
+    strip.machine = sketches[at].pick_from(safe)
+  }
+
+  mural
+}
+
+// Runs the rest of a test with no names, and again with some.
+pub fn each_wall_from(sketches: StripSketches, rates: Rates) -> Wall {
+  if each(false, true) { named_wall_from(sketches, rates) } else { wall_from(sketches) }
 }
 
 // The round prices make ties likely, both between two machines and between two sets of them.
