@@ -92,6 +92,10 @@ internal fn Request.check(self, rates: Rates) {
 
 // The jobs whose machines are left to be chosen.
 pub fn unnamed_jobs(requests: [Request]) -> List<Job> {
+  proved require every request in requests { takes_time(request.job) }
+  claim total_time(result) <= requests.sum(r => r.job.minutes.units)
+  claim total_area(result) <= requests.sum(r => r.job.painted_sq_ft.units)
+
   requests.filter(request => request.machine is none).map(request => request.job)
 }
 
@@ -108,7 +112,15 @@ pub fn named_loads(requests: [Request]) -> Map<Text, Load> {
   }
 
   var loads = Map<Text, Load>()
-  for request in requests {
+  for at, request in requests {
+    invariant every _, load in loads {
+      0 <= load.minutes.units <= requests[..at].sum(r => r.job.minutes.units)
+    }
+
+    invariant every _, load in loads {
+      0 <= load.area.units <= requests[..at].sum(r => r.job.painted_sq_ft.units)
+    }
+
     name = request.machine else continue
     edit load = loads.get_or_insert(name, Load {})
     load = load.with_job(request.job)

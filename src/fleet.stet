@@ -14,7 +14,9 @@
 import ./access {
   Job, Load, can_any_do, can_do, is_fleet_for, is_ordinary_load, rental_of, total_area, total_time,
 }
-import ./ordinary { are_ordinary_rates, most_cents, most_face, most_machines, most_time }
+import ./ordinary {
+  are_ordinary_rates, is_ordinary_machine, most_cents, most_face, most_machines, most_time,
+}
 import ./rates { Machine, Rates }
 import ./units { Usd, plus }
 import ./wall { Ground }
@@ -51,6 +53,7 @@ type Candidate {
   named: Load,      // the work of the strips that name it
   named_cost: Usd,  // what it costs for that work alone
 }
+  claim @named.minutes >= 0 and @named.area >= 0 and @named_cost >= 0
 
 type Fleet { machines: List<Text>, cost: Usd }
 
@@ -82,6 +85,7 @@ pub fn cheapest(jobs: [Job], named: Map<Text, Load>, rates: Rates) -> List<Text>
     invariant is_sound(search, queues, rates)
     invariant every taken, _ in search.fleets { leads_on(taken, search) }
     invariant search.fleets.size > 0
+    invariant if is_ordinary { is_affordable(search) }
 
     proof something_is_waiting(search)
     spec earlier = search
@@ -117,6 +121,10 @@ fn candidates_for(queues: [Queue], named: Map<Text, Load>, rates: Rates) -> List
     every name, _ in rates.equipment {
       any candidate in result { candidate.name == name }
     }
+  }
+
+  claim if are_ordinary_rates(rates) and every _, load in named { is_ordinary_load(load) } {
+    succeeds and every candidate in result { is_ordinary_candidate(candidate) }
   }
 
   rates.equipment.keys().sorted().map(name => {
@@ -221,12 +229,17 @@ fn Search.extend(
     every next in candidates { has_tried(next, before, self) }
   }
 
-  claim if are_ordinary_rates(rates) and are_short(queues) { succeeds }
+  spec is_ordinary = are_ordinary_rates(rates)
+    and are_short(queues)
+    and is_affordable(old self)
+    and every next in candidates { is_ordinary_candidate(next) }
+  claim if is_ordinary { succeeds and is_affordable(self) }
 
   fleet = @fleets[before]
   for tried, next in candidates {
     invariant is_sound(self, queues, rates)
     invariant has_grown(self, old self)
+    invariant if is_ordinary { is_affordable(self) }
     invariant every done in candidates[..tried] { has_tried(done, before, self) }
 
     after: Progress = progress_by(at => max(before[at], next.limits[at]))
@@ -240,6 +253,14 @@ fn Search.extend(
 }
 
 fn Candidate.cost_of_adding(self, more: Load, rates: Rates) -> Usd {
+  proved require more.minutes >= 0 and more.area >= 0
+  claim if is_ordinary_candidate(self)
+      and more.minutes.units <= 5 * most_time
+      and more.area.units <= 5 * most_face
+      and rates.hours_per_day >= 1 {
+    succeeds and -most_cents <= result.units <= most_cents
+  }
+
   load = Load { minutes: plus(@named.minutes, more.minutes), area: plus(@named.area, more.area) }
   rental_of(@machine, load, rates).cost() - @named_cost
 }

@@ -29,8 +29,7 @@ spec fn is_fleet_at(names: [Text], taken: Progress, queues: [Queue], rates: Rate
 spec fn is_sound(search: Search, queues: [Queue], rates: Rates) -> Bool {
   queues.size == 5
     and (every taken in search.waiting.items() { search.fleets.has(taken) })
-    and (every taken, fleet in search.fleets { is_fleet_at(fleet.machines, taken, queues, rates) })
-    and every _, fleet in search.fleets { is_affordable(fleet, queues, rates) }
+    and every taken, fleet in search.fleets { is_fleet_at(fleet.machines, taken, queues, rates) }
 }
 
 spec fn is_listed(candidate: Candidate, queues: [Queue], rates: Rates) -> Bool {
@@ -147,11 +146,17 @@ proof fn adding_a_machine(
   pigeonhole(names + [next.name], name => name, rates.equipment.keys())
 }
 
-// These two bound the search at ordinary rates, to show that it can't overflow.
-spec fn is_affordable(fleet: Fleet, queues: [Queue], rates: Rates) -> Bool {
-  if are_ordinary_rates(rates) and are_short(queues) {
-    0 <= fleet.cost.units <= fleet.machines.size * most_cents
+// These bound the search at ordinary rates, to show that it can't overflow.
+spec fn is_affordable(search: Search) -> Bool {
+  every _, fleet in search.fleets {
+    -fleet.machines.size * most_cents <= fleet.cost.units <= fleet.machines.size * most_cents
   }
+}
+
+spec fn is_ordinary_candidate(candidate: Candidate) -> Bool {
+  is_ordinary_machine(candidate.machine)
+    and is_ordinary_load(candidate.named)
+    and candidate.named_cost.units <= most_cents
 }
 
 spec fn are_short(queues: [Queue]) -> Bool {
