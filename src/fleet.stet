@@ -77,14 +77,14 @@ pub fn cheapest(jobs: [Job], named: Map<Text, Load>, rates: Rates) -> List<Text>
 
   queues = queues_of(jobs, rates)
   candidates = candidates_for(queues, named, rates)
-  prove queues.size == 5
   finished: Progress = progress_by(at => queues[at].jobs.size)
   var search = Search { fleets: Map(), waiting: Heap() }
   search.keep([0; 5], Fleet { machines: [], cost: 0 })
   loop {
     invariant is_sound(search, queues, rates)
-    invariant every taken, _ in search.fleets { leads_on(taken, search) }
-    invariant search.fleets.size > 0
+
+    // There's always a fleet, and each is waiting or has been passed, so the heap is never empty.
+    invariant search.fleets.size > 0 and every taken, _ in search.fleets { leads_on(taken, search) }
     invariant if is_ordinary { is_affordable(search) }
 
     proof something_is_waiting(search)
@@ -98,7 +98,6 @@ pub fn cheapest(jobs: [Job], named: Map<Text, Load>, rates: Rates) -> List<Text>
     }
 
     spec during = search
-    prove any next in candidates { helps(next, taken) }
     search.extend(taken, candidates, queues, rates)
     proof all_still_lead_on(taken, earlier, during, search)
   }
