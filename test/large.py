@@ -42,6 +42,10 @@ def strip(height, ground):
     }
 
 
+def is_safe(listed, described):
+    return described["height"] <= listed["reach"] and described["ground"] in listed["stands_on"]
+
+
 def run(*options):
     command = [os.environ["PROGRAM"], *options, "rates.json", "wall.json"]
     return subprocess.run(command, check=True, stdout=subprocess.PIPE, text=True).stdout
@@ -51,7 +55,7 @@ def random_strips(count):
     return [strip(random.randint(1, 100), random.choice(GROUNDS)) for _ in range(count)]
 
 
-def check(strips, machine_count, more_machines=()):
+def check(strips, machine_count, more_machines=(), named_count=0):
     rates = json.loads((EXAMPLES / "rates.json").read_text())
     equipment = rates["equipment"]
     equipment.update(more_machines)
@@ -60,6 +64,10 @@ def check(strips, machine_count, more_machines=()):
         grounds = random.sample(GROUNDS, random.randint(1, 4))
         equipment[f"machine {number}"] = machine(random.randint(8, 100), grounds)
 
+    for described in random.sample(strips, named_count):
+        safe = [name for name, listed in equipment.items() if is_safe(listed, described)]
+        described["machine"] = random.choice(safe)
+
     Path("rates.json").write_text(json.dumps(rates))
     Path("wall.json").write_text(json.dumps({"name": "Flood wall", "strips": strips}))
 
@@ -67,11 +75,11 @@ def check(strips, machine_count, more_machines=()):
     used = set()
     for described, planned in zip(strips, budget["strips"], strict=True):
         if planned["access"] == "on_foot":
-            assert described["height"] <= rates["reach_on_foot"]
+            assert described["height"] <= rates["reach_on_foot"] and "machine" not in described
         else:
             name = planned["access"]["machine"]
-            assert described["height"] <= equipment[name]["reach"]
-            assert described["ground"] in equipment[name]["stands_on"]
+            assert is_safe(equipment[name], described)
+            assert name == described.get("machine", name)
             used.add(name)
 
     for name, rental in budget["items"]["rentals"].items():
@@ -98,4 +106,8 @@ with tempfile.TemporaryDirectory() as scratch:
     # grounds, and each has a machine that just reaches it, so every fleet takes different ones.
     places = [(height, ground) for height in range(10, 70, 10) for ground in GROUNDS]
     fitted = {f"{height} ft on {ground}": machine(height, [ground]) for height, ground in places}
-    check([strip(*place) for place in places], machine_count=165, more_machines=fitted)
+    for named_count in [0, 1, 5, 15, 30]:
+        strips = [strip(*place) for place in places]
+        check(strips, machine_count=165, more_machines=fitted, named_count=named_count)
+
+    check(random_strips(100_000), machine_count=20, named_count=50_000)
