@@ -96,7 +96,7 @@ pub fn unnamed_jobs(requests: [Request]) -> List<Job> {
   claim total_time(result) <= requests.sum(r => r.job.minutes.units)
   claim total_area(result) <= requests.sum(r => r.job.painted_sq_ft.units)
 
-  requests.filter(request => request.machine is none).map(request => request.job)
+  requests.filter_map(request => if request.machine is none { request.job } else { none })
 }
 
 // The work that each machine has because strips name it.
