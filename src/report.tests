@@ -2,7 +2,7 @@
 import ./booking { Booking }
 import ./budget { estimate }
 import ./samples { brick_strip, round_rates }
-import ./sketches { RatesSketch, StripSketches, rates_from, wall_from }
+import ./sketches { RatesSketch, StripSketches, each_wall_from, rates_from }
 import ./units { Feet, SquareFeet }
 import ./wall { Opening, Strip, Wall }
 
@@ -32,7 +32,8 @@ fn item(name: Str, cost: Usd, count: Int? = none) -> PrintedItem {
 }
 
 test "every item is printed once, and they add up" (strips: StripSketches, terms: RatesSketch) {
-  priced = estimate(wall_from(strips), rates_from(terms, has_crane: true))
+  prices = rates_from(terms, has_crane: true)
+  priced = estimate(each_wall_from(strips, prices), prices)
   items = priced.items
   var wanted: List<PrintedItem> = [
     item("Preparation", items.preparation),
@@ -65,8 +66,9 @@ test "each strip is printed with its own size and access" (
   strips: StripSketches,
   terms: RatesSketch,
 ) {
-  mural = wall_from(strips)
-  priced = estimate(mural, rates_from(terms, has_crane: true))
+  prices = rates_from(terms, has_crane: true)
+  mural = each_wall_from(strips, prices)
+  priced = estimate(mural, prices)
   text = of([priced]).replace(",", "")
   for at, strip in mural.strips {
     cells = cells_of(text.lines()[4 + at])
