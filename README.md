@@ -84,6 +84,13 @@ A **wall** has a `name` and `strips`. A strip is a rectangle that starts at the 
 | `surface`, `detail` | Names from the rates. |
 | `ground` | `sidewalk`, `pavement`, `soil`, `slope` or `stairs`. |
 | `openings` | Optional. Each has a `kind` (`window` or `door`), `width`, `height`, whether it's `painted`, and a `count` if there are several. |
+| `machine` | Optional. The name of the equipment to paint it from, exactly as it is in the rates. |
+
+A strip with `"machine": "scissor lift"` is painted from that lift, even if another machine is cheaper
+or the strip is within reach on foot. The other strips get the machines that are cheapest for the whole
+wall, so they may use the lift's spare time. The wall is refused if the name isn't in the rates, or if
+the machine can't reach the top of the strip or stand on its ground. A strip with nothing to paint may
+name any machine in the rates, and hires nothing.
 
 The **rates** need all of these:
 
@@ -114,8 +121,9 @@ NOTES.md says how equipment is chosen and booked, and how amounts are rounded.
 **Proved,** for every call of `estimate`:
 - It never panics, provided that memory doesn't run out.
 - A strip can be painted if its surface and detail have rates, its openings fit, and it can be reached
-  or has nothing to paint. A wall with a strip that can't be painted gets no budget. A refusal that
-  names a strip names the first such one, and the reason that it gives is true.
+  or has nothing to paint. If it names a machine, that has to be in the rates, and if there's something
+  to paint, has to reach its top and stand on its ground. A wall with a strip that can't be painted gets
+  no budget. A refusal that names a strip names the first such one, and the reason that it gives is true.
 - Any other wall gets a budget, or is refused as too large. That can't happen to a wall of up to a
   million square feet, with at least one to paint, at ordinary rates. Those have prices of up to
   $100,000, up to 10 coats and up to 1,000 machines, and src/ordinary.stet has the other bounds.
@@ -125,6 +133,7 @@ NOTES.md says how equipment is chosen and booked, and how amounts are rounded.
   their sum, and its working days are just enough for their work.
 - Every strip with something to paint is within reach on foot, or has a machine that reaches its top
   and can stand on its ground.
+- A strip that names a machine is painted from that one. If it has nothing to paint, it uses none.
 - Each machine that's used has one delivery, at its listed price. Its working days are just enough
   for the work on its strips, and at least one. No other machine is charged for.
 - Each is booked for at least its working days, only by periods that it has a rate for, and its rent
@@ -149,11 +158,12 @@ The proofs take the standard library's claims as given, such as that a sort sort
 `Wall` and `Rates`, and stop at the `Budget`. The claims are in src/budget.stet, on the function that
 `mural.estimate` hands its arguments to.
 
-**Only tested,** on examples and on generated walls and rates:
-- The strips get their machines by the cheapest ranking, and a strip that's within reach on foot gets
-  none. The whole budget is compared with a plain model that tries every ranking.
+**Only tested,** on examples and on generated walls and rates, with and without named machines:
+- The strips that name no machine get theirs by the ranking that's cheapest for the whole wall, or get
+  none if they're within reach on foot. The whole budget is compared with a plain model that tries every
+  ranking.
 - Giving a machine a weekly or monthly rate that it lacked never raises the total, and renaming the
-  machines never changes it.
+  machines, in the rates and the strips alike, never changes it.
 - Cutting and reordering the strips doesn't change rent, delivery or setup either, and so doesn't change
   the total. The cuts go anywhere, including through windows.
 - Leaving one more opening unpainted never raises the total.
@@ -165,8 +175,9 @@ and calling the library from another project are tested by examples. The ranges 
 file, and overflow beyond the ordinary sizes, are **checked at run time**.
 
 A million strips with 15 machines take under two seconds. Thirty strips with 200 machines typically take
-a tenth of one, and a third of one when they're arranged to make the search as long as it can be. The
-search for equipment grows quickly when both are large: 100 strips with 200 unlike machines took
-3 seconds, and 1,000 with 100 took 9 seconds and 700 MB. Nothing bounds it, so other lists of
-that size may take far more. It's much quicker when the machines come in a few families that stand on the
-same grounds, as in a rental catalog: 300 strips with 300 of those took about a second.
+a tenth of one, and a third of one when they're arranged to make the search as long as it can be. Naming
+machines leaves fewer strips to search for, so it adds nothing to that. The search for equipment grows
+quickly when both are large: 100 strips with 200 unlike machines took 3 seconds, and 1,000 with 100 took
+9 seconds and 700 MB. Nothing bounds it, so other lists of that size may take far more. It's much
+quicker when the machines come in a few families that stand on the same grounds, as in a rental catalog:
+300 strips with 300 of those took about a second.
