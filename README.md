@@ -120,29 +120,31 @@ NOTES.md says how equipment is chosen and booked, and how amounts are rounded.
 
 **Proved,** for every call of `estimate`:
 - It never panics, provided that memory doesn't run out.
-- A strip can be painted if its surface and detail have rates, its openings fit, and it can be reached
-  or has nothing to paint. If it names a machine, that has to be in the rates, and if there's something
-  to paint, has to reach its top and stand on its ground. A wall with a strip that can't be painted gets
-  no budget. A refusal that names a strip names the first such one, and the reason that it gives is true.
-- Any other wall gets a budget, or is refused as too large. That can't happen to a wall of up to a
-  million square feet, with at least one to paint, at ordinary rates. Those have prices of up to
-  $100,000, up to 10 coats and up to 1,000 machines, and src/ordinary.stet has the other bounds.
+- A wall gets no budget if any of its strips:
+  - has a surface, a detail or a named machine that isn't in the rates
+  - has an opening that's wider or taller than it is, or openings that add up to more than its area.
+    Nothing checks whether openings would overlap.
+  - has something to paint, and can't be reached on foot or from any machine that stands on its ground
+  - has something to paint, and names a machine that can't reach its top or can't stand on its ground
+- A refusal that names a strip names the first such one, and the reason that it gives is true.
+- Any other wall gets a budget, unless its numbers are too large. They never are for a wall of up to a
+  million square feet, with at least one square foot to paint, at ordinary rates. Those have prices of up
+  to $100,000, up to 10 coats and up to 1,000 machines, and src/ordinary.stet has the other bounds.
 
 **Proved,** for every budget that it returns:
 - Its strips have the size, ground and area to paint of the wall's, in order. Its painted area is
   their sum, and its working days are just enough for their work.
-- Every strip with something to paint is within reach on foot, or has a machine that reaches its top
-  and can stand on its ground.
+- Every strip with something to paint is painted on foot or from a machine. If it's on foot, it's within
+  reach. If it's from a machine, that reaches its top and can stand on its ground.
 - A strip that names a machine is painted from that one. If it has nothing to paint, it uses none.
 - Each machine that's used has one delivery, at its listed price. Its working days are just enough
   for the work on its strips, and at least one. No other machine is charged for.
-- Each is booked for at least its working days, only by periods that it has a rate for, and its rent
-  is the listed price of those. No mix of its rates covers the days for less. Of those that cost the
-  same, it has the one that covers the fewest days, then with the most months, then the most weeks.
-- Each has a setup just when its setup price is above 0. That's the price of the area that's painted
-  from it, to the nearest cent.
-- There's a permit just when there's something to paint above a sidewalk. It has one application fee,
-  and a daily fee for just enough days to do that work.
+- A machine's rent is the cheapest mix of its listed months, weeks and days that covers its working days.
+  A tie goes to the mix that covers the fewest days, then to the most months, then to the most weeks.
+- A machine has a setup if its setup price is above 0, and not otherwise. It's charged on the area that's
+  painted from that machine, to the nearest cent.
+- There's a permit if there's something to paint above a sidewalk, and not otherwise. It has one
+  application fee, and a daily fee for just enough days to do that work.
 - Primer, paint and coating are whole cans at their listed price. They cover the wall, leaving out
   unpainted windows and doors, and one can fewer wouldn't.
 - Preparation, the artist's fee, contingency and the price per square foot are the exact amounts, to
@@ -151,8 +153,9 @@ NOTES.md says how equipment is chosen and booked, and how amounts are rounded.
 
 **Proved,** of two walls that both get a budget at the same rates (src/proved.stet):
 - Leaving one more window or door unpainted never adds a can or a cent of primer, paint or coating.
-- Cutting the strips into pieces, and reordering them, doesn't change the painted area, the working
-  days or any item other than rent, delivery and setup.
+- Cutting the strips into pieces, and reordering them, doesn't change the painted area, the wall's
+  working days, preparation, primer, paint, coating, the permit or the artist's fee. That it doesn't change
+  the equipment's cost, the contingency or the total is only tested.
 
 The proofs take the standard library's claims as given, such as that a sort sorts. They start at a
 `Wall` and `Rates`, and stop at the `Budget`. The claims are in src/budget.stet, on the function that
@@ -164,8 +167,8 @@ The proofs take the standard library's claims as given, such as that a sort sort
   ranking.
 - Giving a machine a weekly or monthly rate that it lacked never raises the total, and renaming the
   machines, in the rates and the strips alike, never changes it.
-- Cutting and reordering the strips doesn't change rent, delivery or setup either, and so doesn't change
-  the total. The cuts go anywhere, including through windows.
+- Cutting and reordering the strips doesn't change rent, delivery, setup, the contingency or the total,
+  if each piece keeps its strip's height and named machine. The cuts go anywhere, including through windows.
 - Leaving one more opening unpainted never raises the total.
 - The order of the equipment in the rates doesn't matter.
 - The printed text shows each strip and each item as the budget has them.
@@ -175,9 +178,9 @@ and calling the library from another project are tested by examples. The ranges 
 file, and overflow beyond the ordinary sizes, are **checked at run time**.
 
 A million strips with 15 machines take under two seconds. Thirty strips with 200 machines typically take
-a tenth of one, and a third of one when they're arranged to make the search as long as it can be. Naming
-machines leaves fewer strips to search for, so it adds nothing to that. The search for equipment grows
-quickly when both are large: 100 strips with 200 unlike machines took 3 seconds, and 1,000 with 100 took
-9 seconds and 700 MB. Nothing bounds it, so other lists of that size may take far more. It's much
-quicker when the machines come in a few families that stand on the same grounds, as in a rental catalog:
-300 strips with 300 of those took about a second.
+a tenth of a second, and up to half a second when they're arranged to slow the search. Naming machines
+leaves fewer strips to search for, so it adds nothing to that. The search for equipment grows quickly
+when both are large: 100 strips with 200 unlike machines took 3 seconds, and 300 with 200 took a minute
+and 1.3 GB. Nothing bounds it, so other lists of that size may take far more. It can be quicker when the
+machines come in a few families that stand on the same grounds, as in a rental catalog: 300 strips with
+300 of those took from 1 to 27 seconds, depending on the families.
