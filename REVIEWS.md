@@ -39,3 +39,48 @@ concrete with a simple design, at the yard's rates, unless they're the example's
 5. **A large search runs on with no limit and no sign of progress.** 300 strips with 200 unlike machines
    took 58 s and 1.3 GB. Families of machines help less than README.md suggested: 300 strips with 300
    machines in five families took 5 s, and 27 s when each family stood on a different pair of grounds.
+
+## 2027-01-07, a second look at the same code
+**No bug found.** This review went where the one above didn't, and that one's five points still stand.
+
+### What was tried
+- "A wall that names no machine gets the same budget as today", against a build from before the ticket.
+  2,000 random walls, half at rates full of ties, gave the same text and JSON, byte for byte.
+- 500 walls of up to 30 strips, with 8 to 12 machines and some strips naming one, against a new exact
+  model of the cheapest ranking. Every equipment cost agreed. Shuffling the strips and the equipment
+  moved no strip to another machine.
+- 2,000 spellings of a price, with exponents, long runs of zeros and too many digits, and some in quotes,
+  like `"1,200"` and `"12 ft"`. Each was read exactly or refused. A placeholder price of $999,999,999 on
+  a machine that isn't needed changed nothing.
+- Walls named in Chinese, Persian, Hebrew, Arabic and emoji, and machines named `on foot`, `none` or
+  nothing at all. The prices were right. An invisible direction mark in a wall's name prints as U+FFFD in
+  its title, and is left out of the table that compares walls.
+- Files reached through links, a loop of links, pipes, a pipe that stalls for 40 s, odd file names, and the
+  same wall twice. A wall that was being rewritten during 1,000 runs gave the old budget, the new one or a
+  refusal, and never a mix.
+- JSON budgets from today's build and two earlier ones, read by the library from another project. Each
+  printed just as the build that wrote it does.
+- Sizes: 20 new arrangements of 30 strips and 200 machines, some with names of 400 characters, took at most
+  0.41 s. 20,000 walls in one run took 0.3 s, and 20,000 strips that each name their own machine took 0.06 s.
+  A million strips took 1.3 s, as text or as JSON. With a catalog in six families, 1,000 strips took up to
+  1.7 s for 198 machines, and up to 18 s for 480.
+
+### For the owner to decide
+These follow the tickets, README.md and NOTES.md, so they aren't bugs. All are at the yard's rates, on
+concrete with a simple design unless they say otherwise.
+
+1. **A band that starts above the ground can't be described, and the obvious try gets a ladder that's too
+   short.** Take a 30 by 20 wall above pavement, with 10 ft of brick below 10 ft of stucco. As two strips of
+   30 by 10, it's all painted from the 12 ft step ladder, for $9,748.75. README.md does say that a strip
+   starts at the ground, but not what to do here. It works to make the stucco 20 ft high and call its lower
+   half an unpainted window, which gets the scissor lift, for $10,437.35. Should a strip have a starting height?
+2. **The cheapest ranking isn't always the cheapest way to use the machines.** Take 40 by 20 and 80 by 30
+   above pavement, and 40 by 30 above soil. The first two go to the scissor lift, and the total is $71,490.10.
+   If strip 2 names `scissor lift`, which it already had, strip 1 moves to the boom lift's spare days, and
+   the total falls by $605.00, to $70,885.10. So the same wall can cost less when staff name machines, and
+   a budget doesn't show which strips named one.
+3. **Paint isn't counted by color, so a small mural gets too little.** An intricate 10 by 10 design is
+   budgeted 1 can, $68.50. In eight colors, each bought in whole cans, it would take $548.00.
+4. **A refusal of the rates doesn't name the machine.** It reads like `"equipment.*.delivery"`, with a line
+   number. If the rates are all on one line, as a program may write them, a price with three decimal
+   places is refused with nothing to say whose it is.
