@@ -1,6 +1,9 @@
 // These tests run the real main on a simulated machine.
 import json
-import mural { Access, Booking, Length, Opening, Rental, Setup, SquareFeet, Strip, Strips, Usd }
+import mural {
+  Access, Booking, Count, Length, Opening, Rental, Setup, SquareFeet, Strip, StripError, Strips,
+  Usd,
+}
 import server/scenarios { CommandResult, run_command }
 
 const sample_rates: Str = embed "../../examples/rates.json"
@@ -261,6 +264,51 @@ test "a machine that's unknown or unsafe is refused, with the strip and the name
   with_files(each(sample_rates, yard_rates), naming(machine, library, width: "30"), () => {
     expect run_command("rates wall") == refused("wall: strip 2: {message}")
   })
+}
+
+fn windows(count: Count, width: Length, height: Length) -> Opening {
+  Opening { kind: :window, width, height, count, painted: false }
+}
+
+fn strip_with(width: Length, height: Length, take openings: List<Opening>) -> Strip {
+  Strip { ..plain_strip(width, height), openings }
+}
+
+test "openings of one size are priced if they fit in rows" with scenarios {
+  (strip, area, total) = each(
+    (strip_with(30, 20, [windows(1, 16, 12)]), SquareFeet(408), Usd(6979.83)),
+    (strip_with(30, 20, [windows(4, 15, 9)]), SquareFeet(60), Usd(1497.65)),
+    (strip_with(30, 20, [windows(2, 15.01, 9)]), SquareFeet(329.82), Usd(5716.40)),
+    // These two would overlap, but they aren't the same size.
+    (strip_with(10, 10, [windows(1, 6, 6), windows(1, 6, 5)]), SquareFeet(34), Usd(726.99)),
+  )
+  with_files(yard_rates, wall_of([strip]), () => {
+    budget = budget_printed()
+    expect budget.painted_sq_ft == area and budget.total == total
+  })
+}
+
+test "more openings of one size than fit in rows are refused" with scenarios {
+  painted_door = Opening { kind: :door, width: 16, height: 12, painted: true }
+  strip = each(
+    strip_with(30, 20, [windows(2, 16, 12)]),
+    strip_with(30, 20, [windows(3, 16, 12)]),
+    strip_with(30, 20, [windows(Int.max_value(), 16, 12)]),
+    strip_with(30, 20, [windows(1, 16, 12), windows(1, 3, 3), painted_door]),
+    strip_with(30, 20, [windows(3, 15.01, 9)]),
+    strip_with(10, 10, [windows(2, 6, 6)]),
+    strip_with(10, 10, [windows(3, 6, 4)]),  // The third would fit on its side.
+  )
+  with_files(yard_rates, wall_of([strip]), () => {
+    expect run_command("rates wall")
+      == refused("wall: strip 1: its windows and doors don't fit in it")
+  })
+
+  prices = json.decode_strict<Rates>(yard_rates)
+  expect mural.estimate(Wall { name: "Wall", strips: [strip] }, prices) fails StripError {
+    strip: 1,
+    problem: :openings_dont_fit,
+  }
 }
 
 test "nothing is printed if a later wall is refused" with scenarios {
