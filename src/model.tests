@@ -5,11 +5,11 @@ import ./booking { Booking, book }
 import ./budget { Budget, Items, estimate }
 import ./permit { Permit }
 import ./rates { Detail, Machine, Product, Rates, Surface, WorkingWeek }
-import ./samples { round_rates }
-import ./sketches { RatesSketch, StripSketches, named_wall_from, rates_from, wall_from }
+import ./samples { brick_strip, round_rates }
+import ./sketches { Few, RatesSketch, StripSketches, named_wall_from, rates_from, wall_from }
 import ./supplies { Purchase }
-import ./units { Minutes, Price, SquareFeet, TooLarge, Usd }
-import ./wall { Problem, Strip, StripError, Strips, Wall }
+import ./units { Feet, Minutes, Price, SquareFeet, TooLarge, Usd }
+import ./wall { Opening, OpeningKind, Problem, Strip, StripError, Strips, Wall }
 
 // In ten-thousandths of a square foot.
 fn area(strip: Strip) -> Int {
@@ -204,7 +204,30 @@ fn budget_with(plan: Plan, mural: Wall, rates: Rates) -> Budget {
   }
 }
 
+// Hangs the openings of each size in rows, one at a time, from the bottom left.
+fn has_room_for_openings(strip: Strip) -> Bool {
+  for model in strip.openings {
+    var left: Feet = 0, bottom: Feet = 0
+    for opening in strip.openings.filter(o => o.width == model.width and o.height == model.height) {
+      for _ in 0..opening.count {
+        if left + opening.width > strip.width {
+          left = 0
+          bottom += opening.height
+        }
+
+        left += opening.width
+        if left > strip.width or bottom + opening.height > strip.height { return false }
+      }
+    }
+  }
+
+  strip.openings.sum(o => o.count * o.width.units * o.height.units)
+    <= strip.width.units * strip.height.units
+}
+
 fn problem_with(strip: Strip, rates: Rates) -> Problem? {
+  if not has_room_for_openings(strip) { return :openings_dont_fit }
+
   if strip.machine is some(name) {
     machine = rates.equipment.get(name) else return :unknown_machine(name)
     if area(strip) > 0 and machine.reach < strip.height {
@@ -264,6 +287,35 @@ test "they match it when strips name any machine, or one that isn't in the rates
   var mural = wall_from(strips)
   for at, edit strip in mural.strips { strip.machine = strips[at].pick_from(names) }
   expect_as_modeled(mural, prices)
+}
+
+// A few sizes, so that openings are often alike, in a strip that's at or just off a multiple of
+// them.
+type Side = Int where 3 <= it <= 5
+type Span = Int where 4 <= it <= 15
+type Hair = Int where -1 <= it <= 1
+data OpeningSketch { kind: OpeningKind, width: Side, height: Side, count: Few, painted: Bool }
+type OpeningSketches = List<OpeningSketch> where 1 <= it.size <= 4
+
+test "they match it when a strip has openings that may not fit" (
+  width: Span,
+  height: Span,
+  hairs: [Hair; 2],
+  sketches: OpeningSketches,
+) {
+  openings = sketches.map(o => Opening {
+    kind: o.kind,
+    width: Feet(o.width),
+    height: Feet(o.height),
+    count: o.count,
+    painted: o.painted,
+  })
+
+  bare = brick_strip(Feet.units(100 * width + hairs[0]), Feet.units(100 * height + hairs[1]))
+  expect_as_modeled(
+    Wall { name: "Wall", strips: [bare, Strip { ..bare, openings }] },
+    round_rates(),
+  )
 }
 
 // A price of -1 stands for none. These reach every tie between days, weeks and months.

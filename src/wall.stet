@@ -74,8 +74,20 @@ spec fn area_taken(opening: Opening) -> Int {
   opening.width.units * opening.height.units * opening.count
 }
 
+// How many of the openings are this size, of either kind, painted or not.
+spec fn number_sized(openings: [Opening], width: Length, height: Length) -> Int {
+  openings.sum(o => if o.width == width and o.height == height { o.count } else { 0 })
+}
+
+// There are no more of this opening's size than go across the strip, times those that go up it.
+spec fn fit_in_rows(opening: Opening, strip: Strip) -> Bool {
+  number_sized(strip.openings, opening.width, opening.height)
+    <= (strip.width.units / opening.width.units) * (strip.height.units / opening.height.units)
+}
+
 pub spec fn openings_fit(strip: Strip) -> Bool {
   strip.openings.all(opening => opening.width <= strip.width and opening.height <= strip.height)
+    and strip.openings.all(opening => fit_in_rows(opening, strip))
     and strip.openings.sum(opening => area_taken(opening)) <= strip.width.units * strip.height.units
 }
 
