@@ -18,6 +18,7 @@
 8. Giving a machine a weekly or monthly rate that it lacked never raises a total, and renaming a
    machine, in the rates and in the strips that name it, never changes one.
 9. No budget has a strip painted from anything but the machine that it names.
+10. Openings that really can be laid out in their strip are never refused for not fitting.
 
 ## Other rules
 - Amounts are added up exactly, and rounded once for each item: money to the nearest cent, with a half
@@ -56,9 +57,7 @@
 - The artist's fee pays for the painting and coating. Other labor belongs in the cost of preparation.
 - Equipment has to reach a strip's full height, even if there's an unpainted window at the top.
 - A strip that's all unpainted needs no equipment and no permit, and hires nothing by naming a machine.
-- Openings have no position. Each must be no wider or taller than its strip, and together they can't
-  exceed its area. So two 6 by 6 windows are accepted in a 10 by 10 strip, though they'd overlap.
-  Describe one that crosses two strips as a part in each.
+- Openings have no position, so describe one that crosses two strips as a part in each.
 - An unknown or repeated field in a file is refused, and so is a wall with no strips.
 - If any wall is refused, no budget is printed.
 - A budget that was saved as JSON before there were bookings still decodes, as booked by the day.

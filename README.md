@@ -86,6 +86,16 @@ A **wall** has a `name` and `strips`. A strip is a rectangle that starts at the 
 | `openings` | Optional. Each has a `kind` (`window` or `door`), `width`, `height`, whether it's `painted`, and a `count` if there are several. |
 | `machine` | Optional. The name of the equipment to paint it from, exactly as it is in the rates. |
 
+The wall is refused if a strip's **openings don't fit** in it:
+- Openings of the same width and height may number no more than fit in rows: the whole number that go
+  across, times the whole number that go up. So a 30 by 20 strip takes four of 15 by 9, and just one of
+  16 by 12. Windows and doors count together, painted or not, however they're listed, and none is turned
+  on its side.
+- All of them together may take up no more than the strip's area.
+
+Openings have no positions, so those of different sizes may still overlap unnoticed, which makes the
+budget too low. A 6 by 6 and a 6 by 5 window are accepted in a 10 by 10 strip.
+
 A strip with `"machine": "scissor lift"` is painted from that lift, even if another machine is cheaper
 or the strip is within reach on foot. The other strips get the machines that are cheapest for the whole
 wall, so they may use the lift's spare time. The wall is refused if the name isn't in the rates, or if
@@ -122,8 +132,8 @@ NOTES.md says how equipment is chosen and booked, and how amounts are rounded.
 - It never panics, provided that memory doesn't run out.
 - A wall gets no budget if any of its strips:
   - has a surface, a detail or a named machine that isn't in the rates
-  - has an opening that's wider or taller than it is, or openings that add up to more than its area.
-    Nothing checks whether openings would overlap.
+  - has an opening that's wider or taller than it is, more openings of one size than fit in rows, or
+    openings that add up to more than its area. Nothing checks whether different sizes would overlap.
   - has something to paint, and can't be reached on foot or from any machine that stands on its ground
   - has something to paint, and names a machine that can't reach its top or can't stand on its ground
 - A refusal that names a strip names the first such one, and the reason that it gives is true.

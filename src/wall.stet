@@ -91,6 +91,40 @@ pub spec fn openings_fit(strip: Strip) -> Bool {
     and strip.openings.sum(opening => area_taken(opening)) <= strip.width.units * strip.height.units
 }
 
+// How many openings of this size fit in rows. That's 0 if it's wider or taller than the strip.
+fn Strip.room_for(self, opening: Opening) -> Int {
+  require @width.units * @height.units <= Int.max_value()
+
+  across = @width.units / opening.width.units
+  up = @height.units / opening.height.units
+  across * up
+}
+
+// Openings have no positions, so each size is checked as if it had the strip to itself.
+fn Strip.has_rows_for_openings(self) -> Bool {
+  require @width.units * @height.units <= Int.max_value()
+
+  claim result == @openings.all(opening => fit_in_rows(opening, self))
+
+  var counts = Map<(Length, Length), Int>()
+  for at, opening in @openings {
+    invariant every width: Length, height: Length {
+      (counts.get((width, height)) else 0) == number_sized(@openings[..at], width, height)
+    }
+
+    invariant every earlier in @openings[..at] {
+      number_sized(@openings[..at], earlier.width, earlier.height)
+        <= (@width.units / earlier.width.units) * (@height.units / earlier.height.units)
+    }
+
+    edit counted = counts.get_or_insert((opening.width, opening.height), 0)
+    if opening.count > @room_for(opening) - counted { return false }
+    counted += opening.count
+  }
+
+  true
+}
+
 internal fn Strip.painted_area(self) -> SquareFeet {
   claim if succeeds { result.units == area_to_paint(self) and result >= 0 }
   claim if succeeds {
@@ -101,10 +135,10 @@ internal fn Strip.painted_area(self) -> SquareFeet {
   claim if fails Problem(problem) { problem is :openings_dont_fit and not openings_fit(self) }
 
   whole = area_of(@width, @height)
+  if not @has_rows_for_openings() { fail Problem.openings_dont_fit }
+
   var covered: SquareFeet = 0, bare: SquareFeet = 0
   for opening in @openings {
-    if opening.width > @width or opening.height > @height { fail Problem.openings_dont_fit }
-
     area = times(area_of(opening.width, opening.height), opening.count)
     covered = plus(covered, area)
     if not opening.painted { bare += area }
