@@ -137,6 +137,8 @@ NOTES.md says how equipment is chosen and booked, and how amounts are rounded.
   - has something to paint, and can't be reached on foot or from any machine that stands on its ground
   - has something to paint, and names a machine that can't reach its top or can't stand on its ground
 - A refusal that names a strip names the first such one, and the reason that it gives is true.
+- Openings that really can be laid out in their strip are never refused for not fitting
+  (src/proofs/wall.stet).
 - Any other wall gets a budget, unless its numbers are too large. They never are for a wall of up to a
   million square feet, with at least one square foot to paint, at ordinary rates. Those have prices of up
   to $100,000, up to 10 coats and up to 1,000 machines, and src/ordinary.stet has the other bounds.

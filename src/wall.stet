@@ -2,6 +2,8 @@
 import json { Json }
 import ./units { Length, SquareFeet, amount, area_of, plus, times }
 
+part proofs/wall
+
 pub type Ground = sidewalk | pavement | soil | slope | stairs
 
 pub type OpeningKind = window | door

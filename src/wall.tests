@@ -23,3 +23,9 @@ test "openings have to fit in their strip, painted or not" {
 
   expect ten_by_eight(openings).painted_area() fails Problem.openings_dont_fit
 }
+
+test "openings that fill their strip fit, even if they can't be laid out in rows" {
+  // A pinwheel: two pairs go around the edges, and the last is in the middle.
+  openings: List<Opening> = [window(6, 3, count: 2), window(4, 5, count: 2), window(2, 2)]
+  expect ten_by_eight(openings).painted_area() == 0
+}
