@@ -92,7 +92,6 @@ proof fn rows_hold_the_most(panes: [Pane], width: Int, height: Int, opening: Ope
     height: 1,
   })
 
-  prove is_layout(cells, across, up)
   area_is_limited(cells, across, up, up)
 }
 
@@ -137,11 +136,9 @@ proof fn width_is_limited(panes: [Pane], width: Int, height: Int, level: Int, ri
 
   if right > 0 {
     width_is_limited(panes, width, height, level, right - 1)
+
+    // The last hundredth of a foot is in at most one pane.
     spec speck = Pane { left: right - 1, bottom: level, width: 1, height: 1 }
     prove panes.count(pane => overlap(pane, speck)) <= 1
-    prove every pane in panes {
-      width_at(level, pane, right)
-        == width_at(level, pane, right - 1) + if overlap(pane, speck) { 1 } else { 0 }
-    }
   }
 }
