@@ -80,11 +80,28 @@ A **wall** has a `name` and `strips`. A strip is a rectangle that starts at the 
 
 | Field | Meaning |
 |-|-|
-| `width`, `height` | Its size. Describe a gable or a slope as several strips. |
+| `width`, `height` | Its size. The height is from the ground to its top. Describe a gable or a slope as several strips. |
 | `surface`, `detail` | Names from the rates. |
 | `ground` | `sidewalk`, `pavement`, `soil`, `slope` or `stairs`. |
 | `openings` | Optional. Each has a `kind` (`window` or `door`), `width`, `height`, whether it's `painted`, and a `count` if there are several. |
 | `machine` | Optional. The name of the equipment to paint it from, exactly as it is in the rates. |
+
+**Take care with a band that starts above the ground.** Nothing in a wall says that one strip is over
+another. If 10 ft of stucco over 10 ft of brick is entered as two strips of 30 by 10, it's all budgeted
+from the 12 ft step ladder, which is too short, and there's no warning. Give the band its height from
+the ground, and an unpainted opening for the part below it, as in examples/stucco_over_brick.json:
+
+    {
+      "name": "Stucco over brick",
+      "strips": [
+        {"width": 30, "height": 10, "surface": "brick", "detail": "simple", "ground": "pavement"},
+        {"width": 30, "height": 20, "surface": "stucco", "detail": "simple", "ground": "pavement",
+         "openings": [{"kind": "window", "width": 30, "height": 10, "painted": false}]}
+      ]
+    }
+
+That's 600 sq ft to paint. At the yard's rates, the brick gets the step ladder and the stucco gets the
+scissor lift, for $10,437.35. List each real window or door only in the band that it's in.
 
 The wall is refused if a strip's **openings don't fit** in it:
 - Openings of the same width and height may number no more than fit in rows: the whole number that go

@@ -1,4 +1,4 @@
-// A wall as staff describe it: upright strips, side by side, that each start at the ground.
+// A wall as staff describe it: upright strips that each start at the ground.
 import json { Json }
 import ./units { Length, SquareFeet, amount, area_of, plus, times }
 

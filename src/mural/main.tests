@@ -12,6 +12,7 @@ const underpass: Str = embed "../../examples/underpass.json"
 const library_budget: Str = embed "../../examples/library.txt"
 const yard_rates: Str = embed "../../examples/yard_rates.json"
 const underpass_budget: Str = embed "../../examples/underpass_at_yard_rates.txt"
+const stucco_over_brick: Str = embed "../../examples/stucco_over_brick.json"
 const daily_budget: Str = embed "../../test/saved/daily_budget.json"
 
 fn with_files(rates_json: Str, wall_json: Str, scene: fn()) {
@@ -309,6 +310,14 @@ test "more openings of one size than fit in rows are refused" with scenarios {
     strip: 1,
     problem: :openings_dont_fit,
   }
+}
+
+test "a band that's described from the ground gets a machine that reaches it" with scenarios {
+  with_files(yard_rates, stucco_over_brick, () => {
+    budget = budget_printed()
+    expect access_in(budget) == [:machine("step ladder"), :machine("scissor lift")]
+    expect budget.painted_sq_ft == 600 and budget.total == 10_437.35
+  })
 }
 
 test "nothing is printed if a later wall is refused" with scenarios {
