@@ -338,21 +338,69 @@ test "a wall that can't be priced is refused, with the place and the reason" wit
     (`"simple"`, `"fine"`, `strip 3: the rates have no level of detail called "fine"`),
     (`"count": 6`, `"count": 57`, "strip 2: its windows and doors don't fit in it"),
     (`"width": 24`, `"width": 24000000000000`, "the numbers are too large to work with"),
-    (`"width": 24`, `"width": 0`, `"strips[0].width": must be more than 0`),
+    (`"width": 24`, `"width": 0`, `strip 1: "width": must be more than 0`),
     (
       `"width": 24`,
       `"width": 24.125`,
-      `"strips[0].width": must have at most 2 digits after the point`,
+      `strip 1: "width": must have at most 2 digits after the point`,
     ),
     (
       `"openings"`,
       `"opening"`,
-      `"strips[0]": line 5: opening isn't allowed here. Did you mean openings?`,
+      `strip 1: "opening": line 5: opening isn't allowed here. Did you mean openings?`,
     ),
-    (`, "painted": false`, "", `"strips[0].openings[0].painted": is needed`),
+    (`, "painted": false`, "", `strip 1, opening 1: "painted": is needed`),
   )
   with_files(sample_rates, library.replace(right, wrong), () => {
     expect run_command("rates wall") == refused("wall: {message}")
+  })
+}
+
+test "a mistake in a strip or an opening says which, counting from 1" with scenarios {
+  (right, wrong, message) = each(
+    (`"width": 30`, `"width": -1`, `strip 2: "width": must be more than 0`),
+    (`"width": 30`, `"width": 30, "width": 30`, `strip 2: "width": appears twice`),
+    (
+      `"height": 28, "surface": "brick", "detail": "moderate", "ground": "sidewalk"`,
+      `"height": 28, "surface": "brick", "detail": "moderate"`,
+      `strip 2: "ground": is needed`,
+    ),
+    (
+      `"openings": [{"kind": "window"`,
+      `"opening": [{"kind": "window"`,
+      `strip 2: "opening": line 7: opening isn't allowed here. Did you mean openings?`,
+    ),
+    (
+      `7, "painted": false}`,
+      `7, "painted": false}, {"kind": "door", "width": 1, "height": 1, "count": 0, "painted": true}`,
+      `strip 1, opening 2: "count": must be at least 1`,
+    ),
+    (
+      `"count": 6`,
+      `"color": 6`,
+      `strip 2, opening 1: "color": line 7: the name at column 63 isn't allowed here`,
+    ),
+    (`"slope"}`, `"slope"}, null`, "strip 4: is null"),
+    (`"slope"`, `"slope", "openings": [3]`, "strip 3, opening 1: must be an object"),
+    (`"concrete"`, `"\ud83d"`, `strip 3: "surface": has half of a surrogate pair`),
+
+    // An unknown name can't pass for a place.
+    (
+      `"width": 30`,
+      `"openings[0].count": 30`,
+      "strip 2: line 6: the name at column 6 isn't allowed here",
+    ),
+    (`"name"`, `"strips[1].width": 1, "name"`, "line 2: the name at column 3 isn't allowed here"),
+  )
+  with_files(yard_rates, library.replace(right, wrong), () => {
+    expect run_command("rates wall") == refused("wall: {message}")
+  })
+}
+
+test "a file that isn't JSON is refused with the place where it stops being so" with scenarios {
+  with_files(yard_rates, library.replace(`"count": 6`, `"count": 0,`), () => {
+    expect run_command("rates wall")
+      == refused("wall: must be JSON, but has a syntax error at line 7, column 74")
   })
 }
 
