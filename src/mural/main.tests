@@ -397,6 +397,94 @@ test "a mistake in a strip or an opening says which, counting from 1" with scena
   })
 }
 
+type Mistake = wrong | null | missing | misspelled | repeated
+
+// Makes a mistake in one field of an object, whose text has to be unique in the source. Returns the
+// new source, and the field's name as it's now spelled.
+fn with_mistake(source: Str, object: json.Node, field: Str, mistake: Mistake) -> (Text, Text) {
+  name: Text = if mistake == :misspelled { "{field}z" } else { field }
+  members = object.entries().list().flat_map(member => {
+    right = "\"{member.name}\":{member.value.json()}"
+    if member.name != field { return [right] }
+
+    written: List<Text> = match mistake {
+      :wrong => ["\"{name}\":\{}"]
+      :null => ["\"{name}\":null"]
+      :missing => []
+      :misspelled => ["\"{name}\":{member.value.json()}"]
+      :repeated => [right, right]
+    }
+
+    written
+  })
+
+  expect source.count(object.json()) == 1
+  (source.replace(object.json(), "\{{members.join(",")}}"), name)
+}
+
+// Names are made of pieces that could be taken for the file's own structure.
+const name_pieces: List<Text> = [
+  "lift",
+  " ",
+  ".",
+  ".reach",
+  "[0]",
+  "[",
+  "]",
+  "\{",
+  "}",
+  ",",
+  ":",
+  "\"",
+  "\\",
+  "*",
+  ", line 9",
+  "é",
+]
+
+fn name_from(picks: [u8]) -> Text {
+  picks.map(pick => name_pieces[Int(pick) % name_pieces.size]).join("")
+}
+
+type OpeningCount = Int where 0 <= it <= 11
+type OpeningCounts = List<OpeningCount> where 1 <= it.size <= 12
+
+test "any mistake in a strip or an opening is refused with that one's number" (
+  opening_counts: OpeningCounts,
+  name: [u8],
+  picks: [u8; 3],
+  mistake: Mistake,
+  is_on_one_line: Bool,
+) with scenarios {
+  // No two strips or openings are the same size.
+  strips = List.filled_by(opening_counts.size, strip => Strip {
+    ..plain_strip(Length(strip + 1), 10, name_from(name)),
+    openings: List.filled_by(
+      opening_counts[strip],
+      at => windows(1, Length(strip + 1), Length(at + 1)),
+    ),
+  })
+
+  source = json.encode(Wall { name: name_from(name), strips })
+  document = json.parse(source)
+  strip = Int(picks[0]) % strips.size
+  opening = Int(picks[1]) % (opening_counts[strip] + 1)  // This is 0 for the strip itself.
+  var object = document.at("strips").item(strip), place = "strip {strip + 1}"
+  var fields: List<Text> = ["width", "height", "surface", "detail", "ground"]
+  if opening > 0 {
+    object = object.at("openings").item(opening - 1)
+    place.add(", opening {opening}")
+    fields = ["kind", "width", "height", "painted"]
+  }
+
+  (wall, field) = with_mistake(source, object, fields[Int(picks[2]) % fields.size], mistake)
+  with_files(yard_rates, if is_on_one_line { wall } else { json.pretty(wall) }, () => {
+    run = run_command("rates wall")
+    expect run.exit_code == 1 and run.stdout == "" and not run.stderr.has('[')
+    expect run.stderr.starts_with("mural: wall: {place}: \"{field}\": ")
+  })
+}
+
 test "a file that isn't JSON is refused with the place where it stops being so" with scenarios {
   with_files(yard_rates, library.replace(`"count": 6`, `"count": 0,`), () => {
     expect run_command("rates wall")
