@@ -19,6 +19,7 @@
    machine, in the rates and in the strips that name it, never changes one.
 9. No budget has a strip painted from anything but the machine that it names.
 10. Openings that really can be laid out in their strip are never refused for not fitting.
+11. The strip or opening that a refusal names is one that has the mistake, counting from 1.
 
 ## Other rules
 - Amounts are added up exactly, and rounded once for each item: money to the nearest cent, with a half
@@ -59,5 +60,6 @@
 - A strip that's all unpainted needs no equipment and no permit, and hires nothing by naming a machine.
 - Openings have no position, so describe one that crosses two strips as a part in each.
 - An unknown or repeated field in a file is refused, and so is a wall with no strips.
+- The refusal of an unknown field gives its line, and its name or its column.
 - If any wall is refused, no budget is printed.
 - A budget that was saved as JSON before there were bookings still decodes, as booked by the day.

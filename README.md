@@ -49,7 +49,10 @@ In the JSON and the library, a rental has its `kind`, its working `days`, what's
 has a `setup`, with `sq_ft` and `cost`.
 
 It exits with 1 if a wall or the rates are refused, 2 for a wrong command line or a file that can't
-be read, and 3 if the output can't be written.
+be read, and 3 if the output can't be written. A refusal of a field gives the file, the strip and the
+opening, counting from 1, and then the field and the reason:
+
+    mural: wall.json: strip 1, opening 2: "count": must be at least 1
 
 ## The library
 

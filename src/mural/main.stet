@@ -4,6 +4,7 @@ import io
 import json { Json }
 import mural { Budget, Rates, Wall }
 import system
+import ./mistake
 
 type WallFiles = List<cli.File> where it.size > 0
 
@@ -25,7 +26,7 @@ fn refusal(file: cli.File, reason: Str) -> Failure {
 // A misspelled field is refused, since skipping it could leave a wall's windows out of its budget.
 fn load<T: Json + Owned>(file: cli.File) -> T {
   contents = io.read(file.path()) catch e { fail Failure { exit_code: 2, message: e.unquoted() } }
-  json.decode_strict<T>(contents) catch e { fail refusal(file, "{e}") }
+  json.decode_strict<T>(contents) catch e { fail refusal(file, mistake.describe(e, contents)) }
 }
 
 fn budget_for(file: cli.File, prices: Rates) -> Budget {

@@ -388,9 +388,13 @@ test "a mistake in a strip or an opening says which, counting from 1" with scena
     (
       `"width": 30`,
       `"openings[0].count": 30`,
-      "strip 2: line 6: the name at column 6 isn't allowed here",
+      "strip 2: line 6: the name at column 6 isn't allowed here. Did you mean openings?",
     ),
-    (`"name"`, `"strips[1].width": 1, "name"`, "line 2: the name at column 3 isn't allowed here"),
+    (
+      `"name"`,
+      `"strips[1].width": 1, "name"`,
+      "line 2: the name at column 3 isn't allowed here. Did you mean strips?",
+    ),
   )
   with_files(yard_rates, library.replace(right, wrong), () => {
     expect run_command("rates wall") == refused("wall: {message}")
