@@ -523,27 +523,72 @@ test "rates that make no sense are refused" with scenarios {
     (
       `"reach": 32`,
       `"reach": 32, "weekly_rate": -1`,
-      `"equipment.*.weekly_rate, line 19": can't be negative`,
+      `machine "scissor lift": "weekly_rate", line 19: can't be negative`,
     ),
     (
       `"reach": 32`,
       `"reach": 32, "monthly_rate": -1`,
-      `"equipment.*.monthly_rate, line 19": can't be negative`,
+      `machine "scissor lift": "monthly_rate", line 19: can't be negative`,
     ),
     (
       `"reach": 32`,
       `"reach": 32, "setup_per_sq_ft": -0.01`,
-      `"equipment.*.setup_per_sq_ft, line 19": can't be negative`,
+      `machine "scissor lift": "setup_per_sq_ft", line 19: can't be negative`,
     ),
     (
       `"reach": 32`,
       `"reach": 32, "setup_per_sq_ft": 0.125`,
-      `"equipment.*.setup_per_sq_ft, line 19": must have at most 2 digits after the point`,
+      `machine "scissor lift": "setup_per_sq_ft", line 19: must have at most 2 digits after the point`,
     ),
-    (`"boom lift"`, `"scissor lift"`, `"equipment.*, line 20": appears twice`),
+    (`"boom lift"`, `"scissor lift"`, `machine "scissor lift", line 20: appears twice`),
   )
   with_files(sample_rates.replace(right, wrong), library, () => {
     expect run_command("rates wall") == refused("rates: {message}")
+  })
+}
+
+test "a mistake in the rates says whose it is, and keeps its line" with scenarios {
+  (right, wrong, place, line, reason) = each(
+    (
+      `"delivery": 250`,
+      `"delivery": 250.125`,
+      `machine "scissor lift": "delivery"`,
+      21,
+      "must have at most 2 digits after the point",
+    ),
+    (`"reach": 60,`, "", `machine "boom lift": "reach"`, 23, "is needed"),
+    (
+      `12, "stands_on": [`,
+      `12, "stands_on": ["grass", `,
+      `machine "step ladder": "stands_on", item 1`,
+      18,
+      "must be sidewalk, pavement, soil, slope or stairs",
+    ),
+    (`"texture": 1.3`, `"texture": -1`, `surface "brick": "texture"`, 4, "must be more than 0"),
+    (
+      `"moderate": {"paint_coats": 2`,
+      `"moderate": {"paint_coats": 1.5`,
+      `level of detail "moderate": "paint_coats"`,
+      9,
+      "must be a whole number",
+    ),
+    (`"stucco": {`, `"tin": 3, "stucco": {`, `surface "tin"`, 5, "must be an object"),
+  )
+  prices = yard_rates.replace(right, wrong)
+  with_files(prices, library, () => {
+    expect run_command("rates wall") == refused("rates: {place}, line {line}: {reason}")
+  })
+
+  with_files(prices.replace("\n", " "), library, () => {
+    expect run_command("rates wall") == refused("rates: {place}: {reason}")
+  })
+}
+
+test "a misspelled field in the rates says whose it is, and what it might be" with scenarios {
+  with_files(yard_rates.replace(`"texture": 1.3`, `"textur": 1.3`), library, () => {
+    expect run_command("rates wall") == refused(
+      `rates: surface "brick": "textur": line 4: textur isn't allowed here. Did you mean texture?`
+    )
   })
 }
 
