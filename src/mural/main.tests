@@ -592,6 +592,42 @@ test "a misspelled field in the rates says whose it is, and what it might be" wi
   })
 }
 
+table Section | noun: Str         | fields: [Str; 3] {
+  equipment   | "machine"         | ["reach", "stands_on", "delivery"]
+  surfaces    | "surface"         | ["preparation_per_sq_ft", "primer_coats", "texture"]
+  details     | "level of detail" | ["paint_coats", "minutes_per_sq_ft", "artist_fee_per_sq_ft"]
+}
+
+test "any mistake in a machine, a surface or a level of detail is refused with that one's name" (
+  section: Section,
+  pieces: [u8],
+  is_long: Bool,
+  picks: [u8; 2],
+  mistake: Mistake,
+  is_on_one_line: Bool,
+) with scenarios {
+  // One of the yard's entries gets the name, and then the mistake.
+  entries = json.parse(yard_rates).at(section.name).entries().map(entry => Text(entry.name))
+  name = (if is_long { "long ".repeat(30) } else { "" }) + name_from(pieces)
+  renamed = yard_rates.replace(json.quote(entries[Int(picks[0]) % entries.size]), json.quote(name))
+  document = json.parse(renamed)
+  (prices, field) = with_mistake(
+    document.json(),
+    document.at(section.name).at(name),
+    section.fields[Int(picks[1]) % 3],
+    mistake,
+  )
+
+  with_files(if is_on_one_line { prices } else { json.pretty(prices) }, library, () => {
+    run = run_command("rates wall")
+    expect run.exit_code == 1 and run.stdout == ""
+    expect run.stderr.starts_with("mural: rates: {section.noun} \"{name}\": \"{field}\"")
+    if not is_on_one_line {
+      expect run.stderr.cut_text("\"{field}\"").1?.contains(" line ") == true
+    }
+  })
+}
+
 test "a missing file or operand ends with 2" with scenarios {
   with_files(sample_rates, library, () => {
     expect run_command("rates x")
