@@ -19,7 +19,8 @@
    machine, in the rates and in the strips that name it, never changes one.
 9. No budget has a strip painted from anything but the machine that it names.
 10. Openings that really can be laid out in their strip are never refused for not fitting.
-11. The strip or opening that a refusal names is one that has the mistake, counting from 1.
+11. The strip, opening, machine, surface or level of detail that a refusal names is one that has the
+    mistake. Strips, openings and the items of a list are counted from 1.
 
 ## Other rules
 - Amounts are added up exactly, and rounded once for each item: money to the nearest cent, with a half

@@ -49,10 +49,12 @@ In the JSON and the library, a rental has its `kind`, its working `days`, what's
 has a `setup`, with `sq_ft` and `cost`.
 
 It exits with 1 if a wall or the rates are refused, 2 for a wrong command line or a file that can't
-be read, and 3 if the output can't be written. A refusal of a field gives the file, the strip and the
-opening, counting from 1, and then the field and the reason:
+be read, and 3 if the output can't be written. A refusal of a field gives the file, whose field it is,
+the field and the reason. Strips and openings are counted from 1, and machines, surfaces and levels of
+detail are named:
 
     mural: wall.json: strip 1, opening 2: "count": must be at least 1
+    mural: rates.json: machine "boom lift": "reach", line 23: is needed
 
 ## The library
 
@@ -204,6 +206,9 @@ The proofs take the standard library's claims as given, such as that a sort sort
 - Leaving one more opening unpainted never raises the total.
 - The order of the equipment in the rates doesn't matter.
 - The printed text shows each strip and each item as the budget has them.
+
+That a refusal of a field names the right strip, opening, machine, surface or level of detail is tested
+on generated mistakes and names.
 
 Reading the files, the wording of refusals, the exit codes, the table that compares walls, the JSON
 and calling the library from another project are tested by examples. The ranges of the numbers in a

@@ -1,4 +1,5 @@
-// Words a mistake in a file as staff know its parts, counting strips and openings from 1.
+// Words a mistake in a file as staff know its parts: strips and openings by their numbers from 1,
+// and machines, surfaces and levels of detail by their names.
 import json
 
 // One step down into a JSON value. The first item of a list is number 1.
@@ -17,7 +18,11 @@ pub fn describe(error: json.Error, source: [u8]) -> Text {
 
   (owner, inside) = owner_of(steps) else return "{error}"
   field = inside.filter_map(label).join(", ")
-  if field.is_empty() { "{owner}: {error.reason}" } else { "{owner}: {field}: {error.reason}" }
+  var place = if field.is_empty() { owner } else { "{owner}: {field}" }
+
+  // The error only gives out its line as the end of this path, which has no name from the file.
+  if error.logged_path().cut_text(", line ").1 is some(line) { place.add(", line {line}") }
+  "{place}: {error.reason}"
 }
 
 // Names the part of the file that the steps lead into, and returns the steps that are left.
@@ -26,6 +31,9 @@ fn owner_of(steps: [Step]) -> (Text, [Step])? {
     [:member("strips"), :item(strip), :member("openings"), :item(opening), ..] =>
       ("strip {strip}, opening {opening}", steps[4..])
     [:member("strips"), :item(strip), ..] => ("strip {strip}", steps[2..])
+    [:member("equipment"), :member(name), ..] => ("machine \"{name}\"", steps[2..])
+    [:member("surfaces"), :member(name), ..] => ("surface \"{name}\"", steps[2..])
+    [:member("details"), :member(name), ..] => ("level of detail \"{name}\"", steps[2..])
     else => none
   }
 }
