@@ -489,10 +489,15 @@ test "any mistake in a strip or an opening is refused with that one's number" (
   })
 }
 
-test "a file that isn't JSON is refused with the place where it stops being so" with scenarios {
-  with_files(yard_rates, library.replace(`"count": 6`, `"count": 0,`), () => {
-    expect run_command("rates wall")
-      == refused("wall: must be JSON, but has a syntax error at line 7, column 74")
+test "a file that isn't JSON is refused in the reader's own words" with scenarios {
+  (right, wrong, message) = each(
+    (`"count": 6`, `"count": 0,`, "must be JSON, but has a syntax error at line 7, column 74"),
+
+    // The reader stops at this before it sees that the rest isn't JSON.
+    (`"concrete"`, `"\ud83d" oops`, `"*": has half of a surrogate pair`),
+  )
+  with_files(yard_rates, library.replace(right, wrong), () => {
+    expect run_command("rates wall") == refused("wall: {message}")
   })
 }
 

@@ -7,7 +7,9 @@ type Step = member(Text) | item(Int)
 
 // Says where the mistake that `error` found in `source` is, and what's wrong there.
 pub fn describe(error: json.Error, source: [u8]) -> Text {
-  if error.cause is :not_json { return "{error}" }
+  // The error's cause can't tell this, since the reader may have stopped before a syntax error.
+  is_json = json.find_read_error<json.RawJson>(source) is none
+  if not is_json { return "{error}" }
 
   var steps = steps_to(error.offset else return "{error}", source)
 
