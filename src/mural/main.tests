@@ -651,3 +651,11 @@ test "a name can't send escapes to the terminal" with scenarios {
     },
   )
 }
+
+test "a title leaves out a direction mark, and the JSON keeps it" with scenarios {
+  (name, title) = each(("Gan Meir\u{200f}", "Gan Meir"), ("a\tb", "a\u{fffd}b"))
+  with_files(yard_rates, library.replace(`"Branch library"`, json.quote(name)), () => {
+    expect run_command("rates wall").stdout.lines()[0] == title
+    expect budget_printed().wall == name
+  })
+}
