@@ -1,6 +1,7 @@
 // The proofs stop at the Budget, so these read the printed text back and compare it with that.
 import ./booking { Booking }
 import ./budget { estimate }
+import ./rates { Machine, Rates }
 import ./samples { brick_strip, round_rates }
 import ./sketches { RatesSketch, StripSketches, each_wall_from, rates_from }
 import ./units { Feet, SquareFeet }
@@ -116,4 +117,31 @@ test "a wall with nothing to paint has no price per square foot" {
   priced = estimate(shop, round_rates())
   text = of([priced, priced])
   expect cells_of(text.lines().last() else "") == ["Shop", "0", "0", "$0.00", "-"]
+}
+
+// The range takes in every control character, and all the characters that set a text's direction.
+test "a wall's title shows each character of its name as the table that compares walls does" {
+  priced = estimate(Wall { name: "Wall", strips: [brick_strip(10, 5)] }, round_rates())
+  for code in 0..0x2100 {
+    c = Char(u32(code))
+    named = Budget { ..priced, wall: "{c}a{c}b{c}c" }
+    title = itemized(named).lines()[0]
+    expect comparison([named]).lines()[1].starts_with("{title}  ")
+    expect title == match c {
+      '\u{200e}' | '\u{200f}' | '\u{61c}' => "abc"
+      _ if c.is_unsafe_to_print() => "\u{fffd}a\u{fffd}b\u{fffd}c"
+      else => named.wall
+    }
+  }
+}
+
+test "a direction mark in the name of a wall or a machine changes nothing that's printed" {
+  texts = ["", each("\u{200e}", "\u{200f}", "\u{61c}")].map(mark => {
+    tower = Machine { ..round_rates().equipment["tower"], setup_per_sq_ft: 1 }
+    prices = Rates { ..round_rates(), equipment: Map.of_pairs([("פיגום{mark}", tower)]) }
+    priced = estimate(Wall { name: "{mark}גן מאיר{mark}", strips: [brick_strip(10, 20)] }, prices)
+    of([priced, priced])
+  })
+
+  expect texts[1] == texts[0]
 }
