@@ -62,5 +62,7 @@
 - Openings have no position, so describe one that crosses two strips as a part in each.
 - An unknown or repeated field in a file is refused, and so is a wall with no strips.
 - The refusal of an unknown field gives its line, and its name or its column.
+- A printed budget leaves the invisible direction marks U+200E, U+200F and U+061C out of names, and
+  shows any other control character as U+FFFD. The JSON keeps names as they were given.
 - If any wall is refused, no budget is printed.
 - A budget that was saved as JSON before there were bookings still decodes, as booked by the day.

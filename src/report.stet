@@ -28,8 +28,13 @@ fn comparison(budgets: [Budget]) -> Text {
   unicode.format_table(rows, [:left, :right, :right, :right, :right])
 }
 
+// These are common in Hebrew and Arabic text, and can't be seen. The tables leave them out too.
+fn without_direction_marks(name: Str) -> Text {
+  name.replace("\u{200e}", "").replace("\u{200f}", "").replace("\u{61c}", "")
+}
+
 fn itemized(budget: Budget) -> Text {
-  title = printf.replace_control_chars(budget.wall)
+  title = printf.replace_control_chars(without_direction_marks(budget.wall))
   days = budget.working_days.with_noun("working day", "working days")
   summary = "{amount(budget.painted_sq_ft)} sq ft to paint, {days}"
   "{title}\n{summary}\n\n{strip_table(budget)}\n{item_table(budget)}"
