@@ -1,10 +1,8 @@
 # Notes
 
 ## Open questions about the spec
-- What if a strip names a machine that can't reach its top or can't stand on its ground? The ticket says
-  that the strip is painted from it, which rule 1 forbids, and rule 9 forbids using anything else. So
-  the wall is refused, with the strip's number and the name, even if the strip is within reach on foot.
-  A strip with nothing to paint sends nobody up, so it may name any machine in the rates.
+- No refusal should count from 0, but a file that isn't JSON is to be refused as before. When such a
+  file is all on one line, its syntax error is given `at byte N`, which counts from 0. That's been kept.
 
 ## Rules that must always hold
 1. Nobody is sent up equipment that can't reach the top of the strip or can't stand on its ground. If
@@ -37,6 +35,8 @@
   `27 days as 1 month + 1 week + 2 days`, leaving out periods with none.
 - A strip that names a machine is painted from it, even if another is cheaper or it's within reach on
   foot. The machine has one rental for all of its strips, named or not.
+- A named machine that can't reach the top of its strip or stand on its ground gets the wall refused,
+  even if the strip is within reach on foot, unless there's nothing to paint there.
 - A name has to match one in the rates exactly, or the wall is refused, even if the strip has nothing
   to paint.
 - For the other strips, machines are chosen by ranking them all, with each strip that needs one going
