@@ -1,7 +1,7 @@
 #!/usr/bin/env python3
 """Prices a very long wall, and walls with very long lists of equipment, with the built program.
 
-Checks the rules on what it prints, both as JSON and as text.
+Checks the rules on what it prints, both as JSON and as text, and the refusals of very large walls.
 """
 import json
 import os
@@ -96,6 +96,18 @@ def check(strips, machine_count, more_machines=(), named_count=0):
     assert subtotal + contingency == total == budget["total"]
 
 
+def check_refused(strips, message):
+    Path("wall.json").write_text(json.dumps({"name": "Flood wall", "strips": strips}))
+    command = [os.environ["PROGRAM"], EXAMPLES / "rates.json", "wall.json"]
+    ended = subprocess.run(command, capture_output=True, text=True)
+    assert (ended.returncode, ended.stdout) == (1, "")
+    assert ended.stderr == f"mural: wall.json: {message}\n", ended.stderr
+
+
+def window(width, height, count=1):
+    return {"kind": "window", "width": width, "height": height, "count": count, "painted": False}
+
+
 random.seed(1)
 with tempfile.TemporaryDirectory() as scratch:
     os.chdir(scratch)
@@ -111,3 +123,18 @@ with tempfile.TemporaryDirectory() as scratch:
         check(strips, machine_count=165, more_machines=fitted, named_count=named_count)
 
     check(random_strips(100_000), machine_count=20, named_count=50_000)
+
+    # Among 200,000 sizes, only the first and the last openings are alike, and there's room for one.
+    specks = [window(w / 100, h / 100) for w in range(1, 1001) for h in range(1, 201)]
+    wide = {**strip(30, "pavement"), "width": 1_000_000}
+    large = window(500_001, 16)
+    check([{**wide, "openings": [large, *specks]}], machine_count=0)
+    check_refused(
+        [{**wide, "openings": [large, *specks, large]}],
+        "strip 1: its windows and doors don't fit in it",
+    )
+
+    check_refused(
+        [wide] * 100_000 + [{**wide, "openings": [*specks, window(1, 1, count=0)]}],
+        'strip 100001, opening 200001: "count": must be at least 1',
+    )
