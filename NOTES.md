@@ -1,21 +1,22 @@
 # Notes
 
-## Open questions about the spec
-- No refusal should count from 0, but a file that isn't JSON is to be refused as before. When such a
-  file is all on one line, its syntax error is given `at byte N`, which counts from 0. That's been kept.
-
 ## Rules that must always hold
-1. Nobody is sent up equipment that can't reach the top of the strip or can't stand on its ground. If
-   nothing can, the wall gets no budget.
+1. Nobody is sent up equipment that can't reach the top of the strip or can't stand on its ground. If a
+   strip needs a machine and none can, the wall gets no budget. Nor does it if a strip with something
+   to paint names a machine that can't, even when that strip is within reach on foot.
 2. Each machine that's used is delivered once, and one that isn't used costs nothing.
 3. Paint, primer and coating are bought in whole cans: enough for the wall, and not a can more.
-4. A window or a door that's marked as unpainted adds no paint cost.
+4. A window or a door that's marked as unpainted costs nothing. It's left out of paint, preparation,
+   primer, coating, working time, setup and the artist's fee.
 5. The total is the sum of the items, to the cent.
 6. Budgets are comparable: the same wall costs the same, however it's cut into strips.
-7. Every machine is booked for at least its working days, and no mix of its rates covers them for less.
+7. Every machine is booked for at least its working days, by the cheapest mix of whole months, weeks
+   and days that covers them, even if it covers more. Of mixes that cost the same, it's the one that
+   covers the fewest days, then the one with the most months, then the most weeks.
 8. Giving a machine a weekly or monthly rate that it lacked never raises a total, and renaming a
    machine, in the rates and in the strips that name it, never changes one.
-9. No budget has a strip painted from anything but the machine that it names.
+9. A strip that names a machine is painted from that and nothing else, even if another is cheaper or
+   it's within reach on foot. The machine has one rental for all of its strips, named or not.
 10. Openings that really can be laid out in their strip are never refused for not fitting.
 11. The strip, opening, machine, surface or level of detail that a refusal names is one that has the
     mistake. Strips, openings and the items of a list are counted from 1.
@@ -23,20 +24,16 @@
 ## Other rules
 - Amounts are added up exactly, and rounded once for each item: money to the nearest cent, with a half
   going up, and cans and days up to a whole one.
-- A machine's working days are those of the work on its own strips, rounded up for each machine.
-- Its rent is the cheapest mix of whole months, weeks and days that covers them, even if it covers more.
-  Of mixes that cost the same, it's the one that covers the fewest days, then the one with the most
-  months, then the most weeks. Booking extra days changes neither the working days nor the permit.
+- A machine's working days are those of the work on its own strips, rounded up for each machine. The
+  crew may change machines at midday, so a day and a half each on a ladder and a lift is 2 working days
+  for each machine, and 3 for the wall and its permit.
+- Booking extra days changes neither the working days nor the permit.
 - A machine with no weekly or monthly rate can't be booked for that period. A rate of 0 is a real price.
 - A machine that's used pays its setup price on the square feet painted from it, on top of delivery.
   That's rounded once for each machine. The budget shows a setup just when its price is above 0, even
   if it comes to $0.00.
 - A rental that's booked only by the day reads like `14 days`. Any other reads like
   `27 days as 1 month + 1 week + 2 days`, leaving out periods with none.
-- A strip that names a machine is painted from it, even if another is cheaper or it's within reach on
-  foot. The machine has one rental for all of its strips, named or not.
-- A named machine that can't reach the top of its strip or stand on its ground gets the wall refused,
-  even if the strip is within reach on foot, unless there's nothing to paint there.
 - A name has to match one in the rates exactly, or the wall is refused, even if the strip has nothing
   to paint.
 - For the other strips, machines are chosen by ranking them all, with each strip that needs one going
@@ -51,17 +48,14 @@
   period that wouldn't be booked. That takes a price far beyond any real one.
 - A permit is needed for all work on a strip above a sidewalk, even from a ladder or on foot. There's
   one application fee for a wall, and a fee for each day.
-- The crew may change machines at midday. So a day and a half each on a ladder and a lift is 2 working
-  days for each machine, and 3 for the wall and its permit.
-- Unpainted windows and doors cost nothing. They're left out of preparation, primer, coating, working
-  time, setup and the artist's fee.
 - Paint is counted as one product, and not by color.
 - The artist's fee pays for the painting and coating. Other labor belongs in the cost of preparation.
 - Equipment has to reach a strip's full height, even if there's an unpainted window at the top.
 - A strip that's all unpainted needs no equipment and no permit, and hires nothing by naming a machine.
 - Openings have no position, so describe one that crosses two strips as a part in each.
-- An unknown or repeated field in a file is refused, and so is a wall with no strips.
-- The refusal of an unknown field gives its line, and its name or its column.
+- An unknown or repeated field in a file is refused, and so is a wall with no strips. The refusal of an
+  unknown field gives its line, and its name or its column.
+- A syntax error in a file that's all on one line is given `at byte N`, which counts from 0.
 - A printed budget leaves the invisible direction marks U+200E, U+200F and U+061C out of names, and
   shows any other control character as U+FFFD. The JSON keeps names as they were given.
 - If any wall is refused, no budget is printed.
