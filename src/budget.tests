@@ -1,12 +1,10 @@
 import ./access { Access, Setup }
 import ./booking { Booking }
 import ./rates { Detail, Machine, PermitFees, Product, Surface }
-import ./samples { brick_strip, round_rates }
+import ./samples { access_in, brick_strip, door, round_rates, wall_of, window }
 import ./wall { Opening, Strip, StripError, Strips }
 
-fn priced(take strips: Strips) -> Budget { estimate(Wall { name: "Wall", strips }, round_rates()) }
-
-fn access_in(budget: Budget) -> List<Access> { budget.strips.map(strip => strip.access) }
+fn priced(take strips: Strips) -> Budget { estimate(wall_of(strips), round_rates()) }
 
 test "a small wall, priced by hand" {
   budget = priced([brick_strip(20, 5), brick_strip(10, 6)])
@@ -30,11 +28,10 @@ test "strips share cans" {
 }
 
 test "an unpainted door costs nothing, and a painted one costs as much as wall" {
-  door = Opening { kind: :door, width: 4, height: 5, painted: false }
-  with_door = Strip { ..brick_strip(20, 5), openings: [door] }
+  with_door = Strip { ..brick_strip(20, 5), openings: [door(4, 5)] }
   expect priced([with_door]).items == priced([brick_strip(16, 5)]).items
 
-  with_painted_door = Strip { ..with_door, openings: [Opening { ..door, painted: true }] }
+  with_painted_door = Strip { ..with_door, openings: [door(4, 5, painted: true)] }
   expect priced([with_painted_door]).items == priced([brick_strip(20, 5)]).items
 }
 
@@ -133,7 +130,7 @@ test "a tie between two hired machines doesn't depend on the cuts, or the order 
 
   prices = Rates { ..round_rates(), equipment }
   strips: Strips = [brick_strip(8, 10, :soil), brick_strip(8, 10, :slope), brick_strip(8, 10)]
-  budget = estimate(Wall { name: "Wall", strips }, prices)
+  budget = estimate(wall_of(strips), prices)
   expect access_in(budget) == [:machine(on_soil), :machine(on_slope), :machine(on_slope)]
 
   at = each(0..3)
@@ -142,12 +139,11 @@ test "a tie between two hired machines doesn't depend on the cuts, or the order 
   pieces[at] = half
   pieces.push(half)
   pieces.reverse()
-  expect estimate(Wall { name: "Wall", strips: pieces }, prices).items == budget.items
+  expect estimate(wall_of(pieces), prices).items == budget.items
 }
 
 test "a strip with nothing to paint needs no equipment, however tall it is" {
-  glass = Opening { kind: :window, width: 10, height: 90, painted: false }
-  budget = priced([Strip { ..brick_strip(10, 90), openings: [glass] }])
+  budget = priced([Strip { ..brick_strip(10, 90), openings: [window(10, 90)] }])
   expect access_in(budget) == [:nothing_to_paint] and budget.total == 0
   expect budget.per_sq_ft is none
 }
@@ -167,8 +163,7 @@ test "a named machine has to stand on its strip's ground, even within reach on f
 }
 
 test "a strip with nothing to paint may name any machine in the rates, and no other" {
-  glass = Opening { kind: :window, width: 10, height: 90, painted: false }
-  strip = Strip { ..brick_strip(10, 90, :stairs), openings: [glass] }
+  strip = Strip { ..brick_strip(10, 90, :stairs), openings: [window(10, 90)] }
   expect priced([Strip { ..strip, machine: "ladder" }]) == priced([strip])
 
   name: Text = each("crane", "Ladder", "ladder ", "")
@@ -193,7 +188,7 @@ test "strips that share a machine share its delivery and its days" {
 test "booking extra days changes neither the working days nor the permit" {
   var prices = round_rates()
   prices.equipment["lift"].weekly_rate = 450
-  budget = estimate(Wall { name: "Wall", strips: [brick_strip(8, 30, :sidewalk)] }, prices)
+  budget = estimate(wall_of([brick_strip(8, 30, :sidewalk)]), prices)
   expect budget.items.rentals["lift"]
     == Rental { kind: :lift, days: 3, booked: Booking { weeks: 1 }, rent: 450, delivery: 150 }
   expect budget.working_days == 3 and budget.items.permit == Permit { days: 3, cost: 175 }
@@ -201,14 +196,13 @@ test "booking extra days changes neither the working days nor the permit" {
 
 test "setup is paid on what's painted from the machine, and can send a strip to another" {
   var prices = round_rates()
-  window = Opening { kind: :window, width: 4, height: 5, painted: false }
-  strips: Strips = [Strip { ..brick_strip(17, 20), openings: [window] }, brick_strip(10, 5)]
+  strips: Strips = [Strip { ..brick_strip(17, 20), openings: [window(4, 5)] }, brick_strip(10, 5)]
   prices.equipment["tower"].setup_per_sq_ft = 0.46  // 947.20 against the lift's 950
-  rentals = estimate(Wall { name: "Wall", strips }, prices).items.rentals
+  rentals = estimate(wall_of(strips), prices).items.rentals
   expect rentals["tower"].setup == Setup { sq_ft: 320, cost: 147.20 }
 
   prices.equipment["tower"].setup_per_sq_ft = 0.47
-  expect estimate(Wall { name: "Wall", strips }, prices).items.rentals.keys() == ["lift"]
+  expect estimate(wall_of(strips), prices).items.rentals.keys() == ["lift"]
 }
 
 test "one permit covers the days spent on the sidewalk, and no others" {
@@ -223,6 +217,6 @@ test "one permit covers the days spent on the sidewalk, and no others" {
 }
 
 test "a sidewalk with nothing to paint above it needs no permit" {
-  door = Opening { kind: :door, width: 4, height: 7, painted: false }
-  expect priced([Strip { ..brick_strip(4, 7, :sidewalk), openings: [door] }]).items.permit is none
+  doorway = Strip { ..brick_strip(4, 7, :sidewalk), openings: [door(4, 7)] }
+  expect priced([doorway]).items.permit is none
 }

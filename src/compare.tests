@@ -2,7 +2,7 @@
 import random
 import ./budget { Budget, estimate }
 import ./rates { Rates }
-import ./samples { brick_strip, round_rates }
+import ./samples { access_in, brick_strip, round_rates, wall_of, window }
 import ./sketches {
   PeriodSketch, RatesSketch, StripSketch, StripSketches, each_wall_from, rates_from, wall_from,
 }
@@ -51,14 +51,13 @@ test "cutting the strips anywhere and shuffling them changes nothing but the lis
 }
 
 test "a cut can go through a window, and leave a strip that's all window" {
-  window = Opening { kind: :window, width: 6, height: 20, painted: false }
-  whole = Strip { ..brick_strip(10, 20, :sidewalk), openings: [window] }
-  glass = Strip { ..whole, width: 2.5, openings: [Opening { ..window, width: 2.5 }] }
-  rest = Strip { ..whole, width: 7.5, openings: [Opening { ..window, width: 3.5 }] }
+  whole = Strip { ..brick_strip(10, 20, :sidewalk), openings: [window(6, 20)] }
+  glass = Strip { ..whole, width: 2.5, openings: [window(2.5, 20)] }
+  rest = Strip { ..whole, width: 7.5, openings: [window(3.5, 20)] }
 
-  cut = estimate(Wall { name: "Wall", strips: [glass, rest] }, round_rates())
-  expect cut.strips.map(strip => strip.access) == [:nothing_to_paint, :machine("lift")]
-  expect_same_but_for_strips(cut, estimate(Wall { name: "Wall", strips: [whole] }, round_rates()))
+  cut = estimate(wall_of([glass, rest]), round_rates())
+  expect access_in(cut) == [:nothing_to_paint, :machine("lift")]
+  expect_same_but_for_strips(cut, estimate(wall_of([whole]), round_rates()))
 }
 
 test "the order of the equipment in the rates changes nothing" (

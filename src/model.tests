@@ -5,7 +5,7 @@ import ./booking { Booking, book }
 import ./budget { Budget, Items, estimate }
 import ./permit { Permit }
 import ./rates { Detail, Machine, Product, Rates, Surface, WorkingWeek }
-import ./samples { brick_strip, round_rates }
+import ./samples { access_in, brick_strip, round_rates, wall_of }
 import ./sketches { Few, RatesSketch, StripSketches, named_wall_from, rates_from, wall_from }
 import ./supplies { Purchase }
 import ./units { Feet, Minutes, Price, SquareFeet, TooLarge, Usd }
@@ -255,7 +255,7 @@ fn expect_as_modeled(mural: Wall, prices: Rates) {
   }
 
   priced = estimate(mural, prices)
-  access = priced.strips.map(strip => strip.access)
+  access = access_in(priced)
   plans = cheapest_plans(mural.strips, prices)
   plan = plans.first_where(each_one => each_one.access == access) else plans[0]
   expect priced == budget_with(plan, mural, prices)
@@ -312,10 +312,7 @@ test "they match it when a strip has openings that may not fit" (
   })
 
   bare = brick_strip(Feet.units(100 * width + hairs[0]), Feet.units(100 * height + hairs[1]))
-  expect_as_modeled(
-    Wall { name: "Wall", strips: [bare, Strip { ..bare, openings }] },
-    round_rates(),
-  )
+  expect_as_modeled(wall_of([bare, Strip { ..bare, openings }]), round_rates())
 }
 
 // A price of -1 stands for none. These reach every tie between days, weeks and months.
@@ -351,7 +348,7 @@ test "any numbers at all give a budget that isn't negative, or a refusal" (
   }
 
   strips: Strips = [Strip { ..strip, openings: [] }, strip]
-  priced = estimate(Wall { name: "Wall", strips }, prices) catch e {
+  priced = estimate(wall_of(strips), prices) catch e {
     expect e is TooLarge(_) | StripError(StripError { strip: 2, problem: :openings_dont_fit })
     return
   }

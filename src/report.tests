@@ -2,7 +2,7 @@
 import ./booking { Booking }
 import ./budget { estimate }
 import ./rates { Machine, Rates }
-import ./samples { brick_strip, round_rates }
+import ./samples { brick_strip, round_rates, wall_of, window }
 import ./sketches { RatesSketch, StripSketches, each_wall_from, rates_from }
 import ./units { Feet, SquareFeet }
 import ./wall { Opening, Strip, Wall }
@@ -106,14 +106,13 @@ test "a setup's row follows its delivery, even if it comes to less than a cent" 
     (brick_strip(65, 19.7, :slope), "1,280.5 sq ft", "$12.81"),
     (brick_strip(0.01, 20, :slope), "0.2 sq ft", "$0.00"),
   )
-  text = of([estimate(Wall { name: "Wall", strips: [strip] }, prices)])
+  text = of([estimate(wall_of([strip]), prices)])
   rows = text.lines().map(cells_of)
   expect rows[11] == ["Delivery: tower", "$600.00"] and rows[12] == ["Setup: tower", area, cost]
 }
 
 test "a wall with nothing to paint has no price per square foot" {
-  glass = Opening { kind: :window, width: 10, height: 9, painted: false }
-  shop = Wall { name: "Shop", strips: [Strip { ..brick_strip(10, 9), openings: [glass] }] }
+  shop = Wall { name: "Shop", strips: [Strip { ..brick_strip(10, 9), openings: [window(10, 9)] }] }
   priced = estimate(shop, round_rates())
   text = of([priced, priced])
   expect cells_of(text.lines().last() else "") == ["Shop", "0", "0", "$0.00", "-"]
@@ -121,7 +120,7 @@ test "a wall with nothing to paint has no price per square foot" {
 
 // The range takes in every control character, and all the characters that set a text's direction.
 test "a wall's title shows each character of its name as the table that compares walls does" {
-  priced = estimate(Wall { name: "Wall", strips: [brick_strip(10, 5)] }, round_rates())
+  priced = estimate(wall_of([brick_strip(10, 5)]), round_rates())
   for code in 0..0x2100 {
     c = Char(u32(code))
     named = Budget { ..priced, wall: "{c}a{c}b{c}c" }

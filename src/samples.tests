@@ -1,8 +1,11 @@
-// Rates and strips that the tests share. The numbers are round, so answers can be checked by hand.
+// Rates, walls and helpers that the tests share.
+import ./access { Access }
+import ./budget { Budget }
 import ./rates { Detail, Machine, PermitFees, Product, Rates, Surface }
 import ./units { Length }
-import ./wall { Ground, Strip }
+import ./wall { Count, Ground, Opening, Strip, Strips, Wall }
 
+// The numbers are round, so answers can be checked by hand.
 pub fn round_rates() -> Rates {
   brick = Surface {
     preparation_per_sq_ft: 1,
@@ -56,3 +59,15 @@ pub fn round_rates() -> Rates {
 pub fn brick_strip(width: Length, height: Length, ground: Ground = :pavement) -> Strip {
   Strip { width, height, surface: "brick", detail: "simple", ground }
 }
+
+pub fn window(width: Length, height: Length, count: Count = 1, painted: Bool = false) -> Opening {
+  Opening { kind: :window, width, height, count, painted }
+}
+
+pub fn door(width: Length, height: Length, painted: Bool = false) -> Opening {
+  Opening { ..window(width, height, painted: painted), kind: :door }
+}
+
+pub fn wall_of(take strips: Strips) -> Wall { Wall { name: "Wall", strips } }
+
+pub fn access_in(budget: Budget) -> List<Access> { budget.strips.map(strip => strip.access) }

@@ -1,7 +1,7 @@
 // Walls and rates for generated tests. Each is built from a sketch, whose types only allow sizes
 // that could be real, and which has few choices wherever a tie or a boundary matters.
 import ./rates { Detail, Machine, MachineKind, PermitFees, Rates, Surface, WorkingWeek }
-import ./samples { round_rates }
+import ./samples { round_rates, wall_of }
 import ./units { Factor, Feet, Price, Usd }
 import ./wall { Ground, Opening, OpeningKind, Strip, Wall }
 
@@ -68,7 +68,7 @@ pub fn StripSketch.between(self, from: Int, to: Int) -> Strip {
 }
 
 pub fn wall_from(sketches: StripSketches) -> Wall {
-  Wall { name: "Wall", strips: sketches.map(sketch => sketch.between(0, sketch.width())) }
+  wall_of(sketches.map(sketch => sketch.between(0, sketch.width())))
 }
 
 // The name that the sketch picks from these, which wraps around if it's past the end.

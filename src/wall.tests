@@ -1,9 +1,7 @@
+import ./samples { window }
+
 fn ten_by_eight(take openings: List<Opening>) -> Strip {
   Strip { width: 10, height: 8, surface: "brick", detail: "simple", ground: :soil, openings }
-}
-
-fn window(width: Length, height: Length, count: Count = 1, painted: Bool = false) -> Opening {
-  Opening { kind: :window, width, height, count, painted }
 }
 
 test "only unpainted openings come off the area" {

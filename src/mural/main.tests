@@ -5,6 +5,7 @@ import mural {
   Usd,
 }
 import server/scenarios { CommandResult, run_command }
+import ../samples { access_in, door, wall_of, window }
 
 const sample_rates: Str = embed "../../examples/rates.json"
 const library: Str = embed "../../examples/library.json"
@@ -72,7 +73,7 @@ test "a strip goes to a dearer machine that has time left in its day" with scena
     """
   with_files(sample_rates, wall, () => {
     budget = budget_printed()
-    expect budget.strips.map(strip => strip.access)
+    expect access_in(budget)
       == [:machine("frame scaffold"), :machine("boom lift"), :machine("boom lift")]
     expect budget.items.rentals.values().map(rental => rental.days) == [1, 1]
     expect budget.total == 5885
@@ -82,8 +83,7 @@ test "a strip goes to a dearer machine that has time left in its day" with scena
 test "a month of a lift leaves no need for a ladder" with scenarios {
   with_files(yard_rates, library, () => {
     budget = budget_printed()
-    expect budget.strips.map(strip => strip.access)
-      == [:machine("scissor lift"), :machine("scissor lift"), :on_foot]
+    expect access_in(budget) == [:machine("scissor lift"), :machine("scissor lift"), :on_foot]
     lift = Rental { kind: :lift, days: 18, booked: Booking { months: 1 }, rent: 950, delivery: 250 }
     expect budget.items.rentals == Map.of_pairs([("scissor lift", lift)])
     expect budget.items.permit?.days == 18 and budget.items.permit?.cost == 750
@@ -154,9 +154,7 @@ fn plain_strip(width: Length, height: Length, take machine: Text? = none) -> Str
   Strip { width, height, surface: "concrete", detail: "simple", ground: :pavement, machine }
 }
 
-fn wall_of(take strips: Strips) -> Text { json.encode(Wall { name: "Wall", strips }) }
-
-fn access_in(budget: Budget) -> List<Access> { budget.strips.map(strip => strip.access) }
+fn wall_file(take strips: Strips) -> Text { json.encode(wall_of(strips)) }
 
 // The printed rows for equipment, with one space between words.
 fn equipment_printed() -> List<Text> {
@@ -219,7 +217,7 @@ test "a strip within reach on foot is painted from the machine that it names" wi
 
 test "a strip uses the spare time of a named machine, if it fits in that" with scenarios {
   (width, machine, total) = each((5, "boom lift", Usd(2419.45)), (7, "step ladder", Usd(2737.35)))
-  wall = wall_of([plain_strip(2, 20, "boom lift"), plain_strip(Length(width), 10)])
+  wall = wall_file([plain_strip(2, 20, "boom lift"), plain_strip(Length(width), 10)])
   with_files(yard_rates, wall, () => {
     budget = budget_printed()
     expect access_in(budget) == [:machine("boom lift"), :machine(machine)]
@@ -229,7 +227,7 @@ test "a strip uses the spare time of a named machine, if it fits in that" with s
 }
 
 test "two strips that are alike may name different machines" with scenarios {
-  wall = wall_of([plain_strip(10, 10, "step ladder"), plain_strip(10, 10, "scissor lift")])
+  wall = wall_file([plain_strip(10, 10, "step ladder"), plain_strip(10, 10, "scissor lift")])
   with_files(yard_rates, wall, () => {
     budget = budget_printed()
     expect access_in(budget) == [:machine("step ladder"), :machine("scissor lift")]
@@ -239,9 +237,8 @@ test "two strips that are alike may name different machines" with scenarios {
 }
 
 test "a strip with nothing to paint hires nothing by naming it" with scenarios {
-  door = Opening { kind: :door, width: 10, height: 10, painted: false }
-  doorway = Strip { ..plain_strip(10, 10, "boom lift"), openings: [door] }
-  with_files(yard_rates, wall_of([plain_strip(10, 10), doorway]), () => {
+  doorway = Strip { ..plain_strip(10, 10, "boom lift"), openings: [door(10, 10)] }
+  with_files(yard_rates, wall_file([plain_strip(10, 10), doorway]), () => {
     budget = budget_printed()
     expect access_in(budget) == [:machine("step ladder"), :nothing_to_paint]
     expect budget.items.rentals.keys() == ["step ladder"] and budget.total == 1641.75
@@ -267,46 +264,41 @@ test "a machine that's unknown or unsafe is refused, with the strip and the name
   })
 }
 
-fn windows(count: Count, width: Length, height: Length) -> Opening {
-  Opening { kind: :window, width, height, count, painted: false }
-}
-
 fn strip_with(width: Length, height: Length, take openings: List<Opening>) -> Strip {
   Strip { ..plain_strip(width, height), openings }
 }
 
 test "openings of one size are priced if they fit in rows" with scenarios {
   (strip, area, total) = each(
-    (strip_with(30, 20, [windows(1, 16, 12)]), SquareFeet(408), Usd(6979.83)),
-    (strip_with(30, 20, [windows(4, 15, 9)]), SquareFeet(60), Usd(1497.65)),
-    (strip_with(30, 20, [windows(2, 15.01, 9)]), SquareFeet(329.82), Usd(5716.40)),
+    (strip_with(30, 20, [window(16, 12)]), SquareFeet(408), Usd(6979.83)),
+    (strip_with(30, 20, [window(15, 9, count: 4)]), SquareFeet(60), Usd(1497.65)),
+    (strip_with(30, 20, [window(15.01, 9, count: 2)]), SquareFeet(329.82), Usd(5716.40)),
     // These two would overlap, but they aren't the same size.
-    (strip_with(10, 10, [windows(1, 6, 6), windows(1, 6, 5)]), SquareFeet(34), Usd(726.99)),
+    (strip_with(10, 10, [window(6, 6), window(6, 5)]), SquareFeet(34), Usd(726.99)),
   )
-  with_files(yard_rates, wall_of([strip]), () => {
+  with_files(yard_rates, wall_file([strip]), () => {
     budget = budget_printed()
     expect budget.painted_sq_ft == area and budget.total == total
   })
 }
 
 test "more openings of one size than fit in rows are refused" with scenarios {
-  painted_door = Opening { kind: :door, width: 16, height: 12, painted: true }
   strip = each(
-    strip_with(30, 20, [windows(2, 16, 12)]),
-    strip_with(30, 20, [windows(3, 16, 12)]),
-    strip_with(30, 20, [windows(Int.max_value(), 16, 12)]),
-    strip_with(30, 20, [windows(1, 16, 12), windows(1, 3, 3), painted_door]),
-    strip_with(30, 20, [windows(3, 15.01, 9)]),
-    strip_with(10, 10, [windows(2, 6, 6)]),
-    strip_with(10, 10, [windows(3, 6, 4)]),  // The third would fit on its side.
+    strip_with(30, 20, [window(16, 12, count: 2)]),
+    strip_with(30, 20, [window(16, 12, count: 3)]),
+    strip_with(30, 20, [window(16, 12, count: Int.max_value())]),
+    strip_with(30, 20, [window(16, 12), window(3, 3), door(16, 12, painted: true)]),
+    strip_with(30, 20, [window(15.01, 9, count: 3)]),
+    strip_with(10, 10, [window(6, 6, count: 2)]),
+    strip_with(10, 10, [window(6, 4, count: 3)]),  // The third would fit on its side.
   )
-  with_files(yard_rates, wall_of([strip]), () => {
+  with_files(yard_rates, wall_file([strip]), () => {
     expect run_command("rates wall")
       == refused("wall: strip 1: its windows and doors don't fit in it")
   })
 
   prices = json.decode_strict<Rates>(yard_rates)
-  expect mural.estimate(Wall { name: "Wall", strips: [strip] }, prices) fails StripError {
+  expect mural.estimate(wall_of([strip]), prices) fails StripError {
     strip: 1,
     problem: :openings_dont_fit,
   }
@@ -465,7 +457,7 @@ test "any mistake in a strip or an opening is refused with that one's number" (
     ..plain_strip(Length(strip + 1), 10, name_from(name)),
     openings: List.filled_by(
       opening_counts[strip],
-      at => windows(1, Length(strip + 1), Length(at + 1)),
+      at => window(Length(strip + 1), Length(at + 1)),
     ),
   })
 
