@@ -144,9 +144,11 @@ test "a budget that was saved with no bookings still opens, as booked by the day
   })
 }
 
-// Has the strip of this width name a machine.
-fn naming(machine: Str, wall_json: Str, width: Str) -> Text {
-  wall_json.replace("\{\"width\": {width},", "\{\"machine\": \"{machine}\", \"width\": {width},")
+// The same wall, where one strip names a machine. The first strip is number 1.
+fn naming(machine: Str, wall_json: Str, strip: Int) -> Text {
+  var wall = json.decode_strict<Wall>(wall_json)
+  wall.strips[strip - 1].machine = machine
+  json.encode(wall)
 }
 
 // A strip of simple design on concrete above pavement.
@@ -165,7 +167,7 @@ fn equipment_printed() -> List<Text> {
 }
 
 test "a strip is painted from the machine that it names, though it costs more" with scenarios {
-  with_files(yard_rates, naming("step ladder", library, width: "24"), () => {
+  with_files(yard_rates, naming("step ladder", library, strip: 1), () => {
     budget = budget_printed()
     expect access_in(budget) == [:machine("step ladder"), :machine("scissor lift"), :on_foot]
     expect equipment_printed() == [
@@ -179,7 +181,7 @@ test "a strip is painted from the machine that it names, though it costs more" w
 }
 
 test "a named machine has one rental for all of its strips" with scenarios {
-  with_files(sample_rates, naming("scissor lift", library, width: "24"), () => {
+  with_files(sample_rates, naming("scissor lift", library, strip: 1), () => {
     budget = budget_printed()
     expect access_in(budget) == [:machine("scissor lift"), :machine("scissor lift"), :on_foot]
     expect equipment_printed()
@@ -189,7 +191,7 @@ test "a named machine has one rental for all of its strips" with scenarios {
 }
 
 test "a named machine has one booking and one setup for all of its strips" with scenarios {
-  with_files(yard_rates, naming("frame scaffold", underpass, width: "80"), () => {
+  with_files(yard_rates, naming("frame scaffold", underpass, strip: 1), () => {
     budget = budget_printed()
     expect access_in(budget) == [:machine("frame scaffold"), :machine("frame scaffold")]
     expect equipment_printed() == [
@@ -202,7 +204,7 @@ test "a named machine has one booking and one setup for all of its strips" with 
 }
 
 test "a strip within reach on foot is painted from the machine that it names" with scenarios {
-  with_files(yard_rates, naming("frame scaffold", library, width: "12.5"), () => {
+  with_files(yard_rates, naming("frame scaffold", library, strip: 3), () => {
     budget = budget_printed()
     expect access_in(budget)
       == [:machine("scissor lift"), :machine("scissor lift"), :machine("frame scaffold")]
@@ -247,7 +249,7 @@ test "a strip with nothing to paint hires nothing by naming it" with scenarios {
 
 test "naming the machine that a strip gets anyway changes no byte of the output" with scenarios {
   command = each("rates wall", "--json rates wall")
-  with_files(yard_rates, naming("frame scaffold", underpass, width: "14"), () => {
+  with_files(yard_rates, naming("frame scaffold", underpass, strip: 2), () => {
     expect run_command(command) == run_command(command.replace("wall", "underpass"))
   })
 }
@@ -259,7 +261,7 @@ test "a machine that's unknown or unsafe is refused, with the strip and the name
     ("step ladder", `"step ladder" doesn't reach 28 ft`),
     ("boom lift", `"boom lift" can't stand on sidewalk`),
   )
-  with_files(each(sample_rates, yard_rates), naming(machine, library, width: "30"), () => {
+  with_files(each(sample_rates, yard_rates), naming(machine, library, strip: 2), () => {
     expect run_command("rates wall") == refused("wall: strip 2: {message}")
   })
 }
