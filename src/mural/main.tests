@@ -332,6 +332,14 @@ test "a wall that can't be priced is refused, with the place and the reason" wit
     (`"simple"`, `"fine"`, `strip 3: the rates have no level of detail called "fine"`),
     (`"count": 6`, `"count": 57`, "strip 2: its windows and doors don't fit in it"),
     (`"width": 24`, `"width": 24000000000000`, "the numbers are too large to work with"),
+  )
+  with_files(sample_rates, library.replace(right, wrong), () => {
+    expect run_command("rates wall") == refused("wall: {message}")
+  })
+}
+
+test "a mistake in a strip or an opening says which, counting from 1" with scenarios {
+  (right, wrong, message) = each(
     (`"width": 24`, `"width": 0`, `strip 1: "width": must be more than 0`),
     (
       `"width": 24`,
@@ -344,14 +352,6 @@ test "a wall that can't be priced is refused, with the place and the reason" wit
       `strip 1: "opening": line 5: opening isn't allowed here. Did you mean openings?`,
     ),
     (`, "painted": false`, "", `strip 1, opening 1: "painted": is needed`),
-  )
-  with_files(sample_rates, library.replace(right, wrong), () => {
-    expect run_command("rates wall") == refused("wall: {message}")
-  })
-}
-
-test "a mistake in a strip or an opening says which, counting from 1" with scenarios {
-  (right, wrong, message) = each(
     (`"width": 30`, `"width": -1`, `strip 2: "width": must be more than 0`),
     (`"width": 30`, `"width": 30, "width": 30`, `strip 2: "width": appears twice`),
     (
@@ -390,7 +390,7 @@ test "a mistake in a strip or an opening says which, counting from 1" with scena
       "line 2: the name at column 3 isn't allowed here. Did you mean strips?",
     ),
   )
-  with_files(yard_rates, library.replace(right, wrong), () => {
+  with_files(each(sample_rates, yard_rates), library.replace(right, wrong), () => {
     expect run_command("rates wall") == refused("wall: {message}")
   })
 }
@@ -495,59 +495,73 @@ test "a file that isn't JSON is refused in the reader's own words" with scenario
   })
 }
 
-test "rates that make no sense are refused" with scenarios {
-  (right, wrong, message) = each(
-    (`"can_price": 32`, `"can_price": -32`, `"primer.can_price": can't be negative`),
-    (`"sq_ft_per_can": 350`, `"sq_ft_per_can": 0`, `"paint.sq_ft_per_can": must be at least 1`),
+test "a mistake in the rates says where it is" with scenarios {
+  // Only a mistake in a machine, a surface or a level of detail has a line.
+  (right, wrong, place, line, reason) = each<(Str, Str, Str, Int?, Str)>(
+    (`"can_price": 32`, `"can_price": -32`, `"primer.can_price"`, none, "can't be negative"),
+    (
+      `"sq_ft_per_can": 350`,
+      `"sq_ft_per_can": 0`,
+      `"paint.sq_ft_per_can"`,
+      none,
+      "must be at least 1",
+    ),
     (
       `"hours_per_day": 7.5`,
       `"hours_per_day": 0`,
-      `"hours_per_day": must be more than 0 and at most 24`,
-    ),
-    (
       `"hours_per_day"`,
-      `"days_per_week": 0, "hours_per_day"`,
-      `"days_per_week": must be a whole number from 1 to 7`,
+      none,
+      "must be more than 0 and at most 24",
     ),
     (
-      `"hours_per_day"`,
-      `"days_per_week": 8, "hours_per_day"`,
-      `"days_per_week": must be a whole number from 1 to 7`,
+      `"days_per_week": 5`,
+      `"days_per_week": 0`,
+      `"days_per_week"`,
+      none,
+      "must be a whole number from 1 to 7",
     ),
     (
-      `"hours_per_day"`,
-      `"days_per_week": 5.5, "hours_per_day"`,
-      `"days_per_week": must be a whole number`,
+      `"days_per_week": 5`,
+      `"days_per_week": 8`,
+      `"days_per_week"`,
+      none,
+      "must be a whole number from 1 to 7",
     ),
     (
-      `"reach": 32`,
-      `"reach": 32, "weekly_rate": -1`,
-      `machine "scissor lift": "weekly_rate", line 19: can't be negative`,
+      `"days_per_week": 5`,
+      `"days_per_week": 5.5`,
+      `"days_per_week"`,
+      none,
+      "must be a whole number",
     ),
     (
-      `"reach": 32`,
-      `"reach": 32, "monthly_rate": -1`,
-      `machine "scissor lift": "monthly_rate", line 19: can't be negative`,
+      `"weekly_rate": 400`,
+      `"weekly_rate": -1`,
+      `machine "scissor lift": "weekly_rate"`,
+      21,
+      "can't be negative",
+    ),
+    (
+      `"monthly_rate": 950`,
+      `"monthly_rate": -1`,
+      `machine "scissor lift": "monthly_rate"`,
+      21,
+      "can't be negative",
     ),
     (
       `"reach": 32`,
       `"reach": 32, "setup_per_sq_ft": -0.01`,
-      `machine "scissor lift": "setup_per_sq_ft", line 19: can't be negative`,
+      `machine "scissor lift": "setup_per_sq_ft"`,
+      20,
+      "can't be negative",
     ),
     (
       `"reach": 32`,
       `"reach": 32, "setup_per_sq_ft": 0.125`,
-      `machine "scissor lift": "setup_per_sq_ft", line 19: must have at most 2 digits after the point`,
+      `machine "scissor lift": "setup_per_sq_ft"`,
+      20,
+      "must have at most 2 digits after the point",
     ),
-    (`"boom lift"`, `"scissor lift"`, `machine "scissor lift", line 20: appears twice`),
-  )
-  with_files(sample_rates.replace(right, wrong), library, () => {
-    expect run_command("rates wall") == refused("rates: {message}")
-  })
-}
-
-test "a mistake in the rates says whose it is, and keeps its line" with scenarios {
-  (right, wrong, place, line, reason) = each(
     (
       `"delivery": 250`,
       `"delivery": 250.125`,
@@ -555,6 +569,7 @@ test "a mistake in the rates says whose it is, and keeps its line" with scenario
       21,
       "must have at most 2 digits after the point",
     ),
+    (`"boom lift"`, `"scissor lift"`, `machine "scissor lift"`, 23, "appears twice"),
     (`"reach": 60,`, "", `machine "boom lift": "reach"`, 23, "is needed"),
     (
       `12, "stands_on": [`,
@@ -564,6 +579,7 @@ test "a mistake in the rates says whose it is, and keeps its line" with scenario
       "must be sidewalk, pavement, soil, slope or stairs",
     ),
     (`"texture": 1.3`, `"texture": -1`, `surface "brick": "texture"`, 4, "must be more than 0"),
+    (`"stucco": {`, `"tin": 3, "stucco": {`, `surface "tin"`, 5, "must be an object"),
     (
       `"moderate": {"paint_coats": 2`,
       `"moderate": {"paint_coats": 1.5`,
@@ -571,11 +587,11 @@ test "a mistake in the rates says whose it is, and keeps its line" with scenario
       9,
       "must be a whole number",
     ),
-    (`"stucco": {`, `"tin": 3, "stucco": {`, `surface "tin"`, 5, "must be an object"),
   )
   prices = yard_rates.replace(right, wrong)
+  numbered: Text = if line is some(number) { "{place}, line {number}" } else { place }
   with_files(prices, library, () => {
-    expect run_command("rates wall") == refused("rates: {place}, line {line}: {reason}")
+    expect run_command("rates wall") == refused("rates: {numbered}: {reason}")
   })
 
   with_files(prices.replace("\n", " "), library, () => {
