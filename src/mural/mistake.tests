@@ -1,8 +1,10 @@
 // The refusals of files that have a mistake: first by example, and then for generated mistakes.
 import mural { Length, Strip, Wall }
 import server/scenarios { run_command }
-import ../samples { window }
-import ./scenes { library, plain_strip, refused, sample_rates, with_files, yard_rates }
+import ../samples { access_in, window }
+import ./scenes {
+  budget_printed, library, plain_strip, refused, sample_rates, wall_file, with_files, yard_rates,
+}
 
 with scenarios
 
@@ -172,6 +174,37 @@ test "a misspelled field in the rates says whose it is, and what it might be" {
     expect run_command("rates wall") == refused(
       `rates: surface "brick": "textur": line 4: textur isn't allowed here. Did you mean texture?`
     )
+  })
+}
+
+test "a strip's machine may be null, and its openings may not" {
+  square = wall_file([plain_strip(10, 10)])
+  with_files(yard_rates, square.replace(`"width"`, `"machine":null,"width"`), () => {
+    budget = budget_printed()
+    expect access_in(budget) == [:machine("step ladder")] and budget.total == 1641.75
+  })
+
+  with_files(yard_rates, square.replace(`"openings":[]`, `"openings":null`), () => {
+    expect run_command("rates wall") == refused(`wall: strip 1: "openings": is null`)
+  })
+}
+
+test "a file may begin with a byte order mark, and its mistakes are still found" {
+  mark = "\u{feff}"
+  with_files(yard_rates, mark + wall_file([plain_strip(10, 10)]), () => {
+    expect budget_printed().total == 1641.75
+  })
+
+  wall = wall_file([plain_strip(10, 10), plain_strip(7, 10)]).replace(`"width":7`, `"width":-1`)
+  with_files(yard_rates, mark + wall, () => {
+    expect run_command("rates wall") == refused(`wall: strip 2: "width": must be more than 0`)
+  })
+}
+
+test "a syntax error in a file of one line is given by its byte, counting from 0" {
+  with_files(yard_rates, `{"name": "x", oops}`, () => {
+    expect run_command("rates wall")
+      == refused("wall: must be JSON, but has a syntax error at byte 14")
   })
 }
 

@@ -1,11 +1,11 @@
 // Strips that name the machine to paint them from.
 import json
-import mural { Length, Strip, Usd, Wall }
+import mural { Length, Permit, Strip, Usd, Wall }
 import server/scenarios { run_command }
 import ../samples { access_in, door }
 import ./scenes {
-  budget_printed, library, plain_strip, refused, sample_rates, underpass, wall_file, with_files,
-  yard_rates,
+  above, budget_printed, library, plain_strip, refused, sample_rates, underpass, wall_file,
+  with_files, yard_rates,
 }
 
 with scenarios
@@ -122,5 +122,31 @@ test "a machine that's unknown or unsafe is refused, with the strip and the name
   )
   with_files(each(sample_rates, yard_rates), naming(machine, library, strip: 2), () => {
     expect run_command("rates wall") == refused("wall: strip 2: {message}")
+  })
+}
+
+test "naming a machine can give a lower total than the cheapest ranking" {
+  (named, first, total) = each<(Text?, Text, Usd)>(
+    (none, "scissor lift", 71_490.10),
+    ("scissor lift", "boom lift", 70_885.10),
+  )
+  wall =
+    wall_file([plain_strip(40, 20), plain_strip(80, 30, named), above(:soil, plain_strip(40, 30))])
+  with_files(yard_rates, wall, () => {
+    budget = budget_printed()
+    expect access_in(budget) == [:machine(first), :machine("scissor lift"), :machine("boom lift")]
+    expect budget.total == total
+  })
+}
+
+test "the permit covers the work above the sidewalk, and not a named machine's whole hire" {
+  wall = wall_file([
+    above(:sidewalk, plain_strip(10, 20, "frame scaffold")),
+    above(:stairs, plain_strip(80, 20)),
+  ])
+  with_files(yard_rates, wall, () => {
+    budget = budget_printed()
+    expect equipment_printed()[0] == "Rental: frame scaffold (scaffold) 18 days as 1 month $640.00"
+    expect budget.items.permit == Permit { days: 2, cost: 190 } and budget.total == 33_121.55
   })
 }

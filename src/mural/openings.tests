@@ -3,7 +3,7 @@ import json
 import mural { Rates, SquareFeet, StripError, Usd }
 import server/scenarios { run_command }
 import ../samples { access_in, door, wall_of, window }
-import ./scenes { budget_printed, refused, strip_with, wall_file, with_files, yard_rates }
+import ./scenes { above, budget_printed, refused, strip_with, wall_file, with_files, yard_rates }
 
 const stucco_over_brick: Str = embed "../../examples/stucco_over_brick.json"
 
@@ -51,4 +51,20 @@ test "a band that's described from the ground gets a machine that reaches it" {
     expect access_in(budget) == [:machine("step ladder"), :machine("scissor lift")]
     expect budget.painted_sq_ft == 600 and budget.total == 10_437.35
   })
+}
+
+test "a machine has to reach the top of a strip, even if that's glass" {
+  with_files(yard_rates, wall_file([strip_with(20, 14, [window(20, 4)])]), () => {
+    budget = budget_printed()
+    expect access_in(budget) == [:machine("scissor lift")] and budget.total == 3689.40
+  })
+
+  with_files(
+    yard_rates,
+    wall_file([above(:sidewalk, strip_with(20, 45, [window(20, 10)]))]),
+    () => {
+      expect run_command("rates wall")
+        == refused("wall: strip 1: no equipment reaches 45 ft and stands on sidewalk")
+    },
+  )
 }

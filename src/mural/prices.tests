@@ -3,7 +3,10 @@ import json
 import mural { Booking, Rental, Setup, SquareFeet, Usd }
 import server/scenarios { CommandResult, run_command }
 import ../samples { access_in }
-import ./scenes { budget_printed, library, sample_rates, underpass, with_files, yard_rates }
+import ./scenes {
+  above, budget_printed, library, plain_strip, sample_rates, underpass, wall_file, with_files,
+  yard_rates,
+}
 
 const underpass_budget: Str = embed "../../examples/underpass_at_yard_rates.txt"
 
@@ -81,5 +84,15 @@ test "a rented week covers 5 working days, unless the rates say otherwise" {
     each(("", "8 days as 1 week + 3 days"), (`"days_per_week": 6,`, "8 days as 1 week + 2 days"))
   with_files(yard_rates.replace(`"days_per_week": 5,`, field), underpass, () => {
     expect run_command("rates wall").stdout.contains(period)
+  })
+}
+
+test "the crew may change machines at midday" {
+  strips = [plain_strip(15, 10), plain_strip(7.5, 20)].map(strip => above(:sidewalk, strip))
+  with_files(yard_rates, wall_file(strips), () => {
+    budget = budget_printed()
+    expect access_in(budget) == [:machine("step ladder"), :machine("scissor lift")]
+    expect budget.items.rentals.values().map(rental => rental.days) == [2, 2]
+    expect budget.working_days == 3 and budget.items.permit?.days == 3 and budget.total == 5481.30
   })
 }

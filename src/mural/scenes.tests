@@ -1,6 +1,6 @@
 // What the command's tests share. They run the real main on a simulated machine.
 import json
-import mural { Budget, Length, Opening, Strip, Strips }
+import mural { Budget, Ground, Length, Opening, Strip, Strips }
 import server/scenarios { CommandResult, run_command }
 import ../samples { wall_of }
 import ./main
@@ -35,5 +35,7 @@ pub fn plain_strip(width: Length, height: Length, take machine: Text? = none) ->
 pub fn strip_with(width: Length, height: Length, take openings: List<Opening>) -> Strip {
   Strip { ..plain_strip(width, height), openings }
 }
+
+pub fn above(ground: Ground, strip: Strip) -> Strip { Strip { ..strip, ground } }
 
 pub fn wall_file(take strips: Strips) -> Text { json.encode(wall_of(strips)) }
