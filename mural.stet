@@ -7,6 +7,7 @@ pub module
 import ./src/access
 import ./src/booking
 import ./src/budget
+import ./src/job
 import ./src/permit
 import ./src/rates
 import ./src/report
@@ -48,7 +49,7 @@ pub type Booking = booking.Booking
 pub type Setup = access.Setup
 pub type Permit = permit.Permit
 pub type Assignment = access.Assignment
-pub type Job = access.Job
+pub type Job = job.Job
 pub type Access = access.Access
 
 // A refusal

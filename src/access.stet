@@ -1,6 +1,8 @@
 // How the crew gets to each strip, and what the equipment costs.
 import ./booking { Booking, book, cents_for, is_best_booking, mix_of, rent_for }
 import ./ordinary { are_ordinary_rates, is_ordinary_machine, most_cents, most_face, most_time }
+import ./job { Job, can_do, takes_time }
+import ./request { Request, is_request_for }
 import ./rates { Machine, MachineKind, Rates }
 import ./supplies { are_days_for, whole_days }
 import ./units { Length, Minutes, SquareFeet, Usd, is_nearest_cent, over_area, plus, to_cents }
@@ -8,18 +10,6 @@ import ./wall { Ground, Problem, Strip, area_to_paint }
 import ./work { time_needed }
 
 pub type Access = nothing_to_paint | on_foot | machine(Text)
-
-// The work on one strip.
-pub data Job {
-  width: Length,
-  height: Length,
-  ground: Ground,
-  painted_sq_ft: SquareFeet,
-  minutes: Minutes,
-}
-
-// A job, and the machine that its strip names. They're kept apart because a budget shows the job.
-pub data Request { job: Job, machine: Text? }
 
 pub data Assignment { job: Job, access: Access }
 
@@ -67,68 +57,6 @@ pub spec fn cents_charged(rental: Rental) -> Int {
   rental.rent.units + rental.delivery.units + (rental.setup?.cost.units else 0)
 }
 
-pub fn can_do(machine: Machine, job: Job) -> Bool {
-  job.height <= machine.reach and machine.stands_on.has(job.ground)
-}
-
-internal fn Job.needs_machine(self, rates: Rates) -> Bool {
-  @painted_sq_ft > 0 and @height > rates.reach_on_foot
-}
-
-fn Job.check_reachable(self, rates: Rates) {
-  if @needs_machine(rates) and not rates.equipment.any((_, machine) => can_do(machine, self)) {
-    fail Problem.out_of_reach(@height, @ground)
-  }
-}
-
-// A machine that's named has to be as safe as one that's chosen, unless nobody will go up it.
-internal fn Request.check(self, rates: Rates) {
-  name = @machine else return @job.check_reachable(rates)
-  machine = rates.equipment.get(name) else fail Problem.unknown_machine(name)
-  if @job.painted_sq_ft == 0 { return }
-  if @job.height > machine.reach { fail Problem.machine_too_short(name, @job.height) }
-  if not machine.stands_on.has(@job.ground) { fail Problem.machine_cant_stand(name, @job.ground) }
-}
-
-// The jobs whose machines are left to be chosen.
-pub fn unnamed_jobs(requests: [Request]) -> List<Job> {
-  proved require every request in requests { takes_time(request.job) }
-  claim total_time(result) <= requests.sum(r => r.job.minutes.units)
-  claim total_area(result) <= requests.sum(r => r.job.painted_sq_ft.units)
-
-  requests.filter_map(request => if request.machine is none { request.job } else { none })
-}
-
-// The work that each machine has because strips name it.
-pub fn named_loads(requests: [Request]) -> Map<Text, Load> {
-  proved require every request in requests { takes_time(request.job) }
-  claim if succeeds {
-    every _, load in result { load.minutes >= 0 and load.area >= 0 }
-  }
-
-  claim if requests.sum(r => r.job.minutes.units) <= most_time
-      and requests.sum(r => r.job.painted_sq_ft.units) <= most_face {
-    succeeds and every _, load in result { is_ordinary_load(load) }
-  }
-
-  var loads = Map<Text, Load>()
-  for at, request in requests {
-    invariant every _, load in loads {
-      0 <= load.minutes.units <= requests[..at].sum(r => r.job.minutes.units)
-    }
-
-    invariant every _, load in loads {
-      0 <= load.area.units <= requests[..at].sum(r => r.job.painted_sq_ft.units)
-    }
-
-    name = request.machine else continue
-    edit load = loads.get_or_insert(name, Load {})
-    load = load.with_job(request.job)
-  }
-
-  loads
-}
-
 pub spec fn is_ordinary_load(load: Load) -> Bool {
   load.minutes.units <= most_time and load.area.units <= most_face
 }
@@ -144,48 +72,11 @@ pub spec fn is_safe(access: Access, strip: Strip, rates: Rates) -> Bool {
   }
 }
 
-pub spec fn is_within_reach(strip: Strip, rates: Rates) -> Bool {
-  is_safe(:nothing_to_paint, strip, rates)
-    or is_safe(:on_foot, strip, rates)
-    or any name, _ in rates.equipment { is_safe(:machine(name), strip, rates) }
-}
-
 // A strip that names a machine is painted from that and nothing else, if it's painted at all.
 pub spec fn is_as_named(access: Access, strip: Strip) -> Bool {
   name = strip.machine else return true
   if area_to_paint(strip) == 0 { access == :nothing_to_paint } else { access == :machine(name) }
 }
-
-// The machine that the strip names is in the rates, and is safe for whatever there is to paint.
-pub spec fn names_no_wrong_machine(strip: Strip, rates: Rates) -> Bool {
-  name = strip.machine else return true
-  rates.equipment.has(name) and (area_to_paint(strip) == 0 or is_safe(:machine(name), strip, rates))
-}
-
-pub spec fn is_job_for(job: Job, strip: Strip, rates: Rates) -> Bool {
-  job.width == strip.width
-    and job.height == strip.height
-    and job.ground == strip.ground
-    and job.painted_sq_ft.units == area_to_paint(strip)
-    and job.minutes.units == time_needed(strip, rates)
-}
-
-pub spec fn are_jobs_for(jobs: [Job], strips: [Strip], rates: Rates) -> Bool {
-  jobs.size == strips.size and every at, strip in strips { is_job_for(jobs[at], strip, rates) }
-}
-
-pub spec fn is_request_for(request: Request, strip: Strip, rates: Rates) -> Bool {
-  is_job_for(request.job, strip, rates) and request.machine == strip.machine
-}
-
-// A job takes time just when there's something to paint.
-pub spec fn takes_time(job: Job) -> Bool {
-  if job.painted_sq_ft == 0 { job.minutes == 0 } else { job.painted_sq_ft > 0 and job.minutes > 0 }
-}
-
-pub spec fn total_time(jobs: [Job]) -> Int { jobs.sum(job => job.minutes.units) }
-
-pub spec fn total_area(jobs: [Job]) -> Int { jobs.sum(job => job.painted_sq_ft.units) }
 
 // These machines are all in the rates, and every job that needs a machine has one that can do it.
 pub spec fn is_fleet_for(names: [Text], jobs: [Job], rates: Rates) -> Bool {

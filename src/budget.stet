@@ -2,15 +2,16 @@
 import json { Json }
 import ./access {
   Assignment, Rental, assign, cents_charged, is_as_named, is_billed_once, is_booked_at_best,
-  is_job_for, is_no_credit, is_rented_for_its_work, is_safe, is_set_up_for_its_work, named_loads,
-  rentals_for, unnamed_jobs,
+  is_no_credit, is_rented_for_its_work, is_safe, is_set_up_for_its_work, rentals_for,
 }
 import ./fleet
+import ./job { is_job_for }
 import ./ordinary {
   are_ordinary_rates, is_ordinary_wall, most_cents, most_face, most_machines, most_time,
 }
 import ./permit { Permit, is_permit_for }
 import ./rates { Percent, Rates }
+import ./request { named_loads, unnamed_jobs }
 import ./supplies { Purchase, are_days_for, buy, is_just_enough, whole_days }
 import ./survey { Survey, can_be_painted, is_fair }
 import ./units { SquareFeet, TooLarge, Usd, is_nearest_cent, plus, to_cents }

@@ -1,8 +1,9 @@
 // Compares `estimate` with a slow, plain model on generated walls. The model is written from
 // the rules, works in plain integers, and tries every ranking of the machines.
-import ./access { Access, Assignment, Job, Rental, Setup }
+import ./access { Access, Assignment, Rental, Setup }
 import ./booking { Booking, book }
 import ./budget { Budget, Items, estimate }
+import ./job { Job }
 import ./permit { Permit }
 import ./rates { Detail, Machine, Product, Rates, Surface, WorkingWeek }
 import ./samples { access_in, brick_strip, round_rates, wall_of }

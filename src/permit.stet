@@ -1,5 +1,5 @@
 // The permit for working on a sidewalk.
-import ./access { Job, takes_time, total_time }
+import ./job { Job, takes_time, total_time }
 import ./ordinary { are_ordinary_rates, most_cents, most_time }
 import ./rates { Rates }
 import ./supplies { are_days_for, whole_days }

@@ -1,6 +1,6 @@
 // Rules that compare the budgets of two walls.
-import ./access { Job, are_jobs_for }
 import ./budget { Budget, estimate }
+import ./job { Job, are_jobs_for }
 import ./permit { Permit, is_permit_for, time_on_sidewalk }
 import ./rates { Product, Rates, WorkingDay }
 import ./supplies { Purchase, are_days_for, is_just_enough }

@@ -1,9 +1,9 @@
 // Goes along a wall, adding up its work and refusing any strip that can't be painted.
-import ./access {
-  Job, Request, can_be_met, is_request_for, is_within_reach, names_no_wrong_machine, takes_time,
-}
+import ./access { can_be_met, is_safe }
+import ./job { Job, takes_time }
 import ./ordinary { are_ordinary_rates, face_of, is_ordinary_wall, is_ordinary_work, most_face }
 import ./rates { Rates }
+import ./request { Request, is_request_for }
 import ./wall { Problem, Strip, StripError, Wall, area_to_paint, openings_fit }
 import ./work {
   Work, coating_needed, fee_due, is_not_negative, paint_needed, preparation_due, primer_needed,
@@ -21,6 +21,18 @@ spec fn has_needs_of(whole: Work, strips: [Strip], rates: Rates) -> Bool {
     and whole.coating.units == strips.sum(strip => coating_needed(strip, rates))
     and whole.preparation.units == strips.sum(strip => preparation_due(strip, rates))
     and whole.artist_fee.units == strips.sum(strip => fee_due(strip, rates))
+}
+
+spec fn is_within_reach(strip: Strip, rates: Rates) -> Bool {
+  is_safe(:nothing_to_paint, strip, rates)
+    or is_safe(:on_foot, strip, rates)
+    or any name, _ in rates.equipment { is_safe(:machine(name), strip, rates) }
+}
+
+// The machine that the strip names is in the rates, and is safe for whatever there is to paint.
+spec fn names_no_wrong_machine(strip: Strip, rates: Rates) -> Bool {
+  name = strip.machine else return true
+  rates.equipment.has(name) and (area_to_paint(strip) == 0 or is_safe(:machine(name), strip, rates))
 }
 
 pub spec fn can_be_painted(strip: Strip, rates: Rates) -> Bool {
