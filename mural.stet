@@ -10,6 +10,7 @@ import ./src/budget
 import ./src/job
 import ./src/permit
 import ./src/rates
+import ./src/rental
 import ./src/report
 import ./src/supplies
 import ./src/units
@@ -44,9 +45,9 @@ pub type PermitFees = rates.PermitFees
 pub type Budget = budget.Budget
 pub type Items = budget.Items
 pub type Purchase = supplies.Purchase
-pub type Rental = access.Rental
+pub type Rental = rental.Rental
 pub type Booking = booking.Booking
-pub type Setup = access.Setup
+pub type Setup = rental.Setup
 pub type Permit = permit.Permit
 pub type Assignment = access.Assignment
 pub type Job = job.Job

@@ -1,102 +1,12 @@
-// How the crew gets to each strip, and what the equipment costs.
-import ./booking { Booking, book, cents_for, is_best_booking, mix_of, rent_for }
-import ./ordinary { are_ordinary_rates, is_ordinary_machine, most_cents, most_face, most_time }
+// Hands out the machines, which settles how the crew gets to each strip.
 import ./job { Job, can_do, takes_time }
+import ./rates { Rates }
 import ./request { Request, is_request_for }
-import ./rates { Machine, MachineKind, Rates }
-import ./supplies { are_days_for, whole_days }
-import ./units { Length, Minutes, SquareFeet, Usd, is_nearest_cent, over_area, plus, to_cents }
-import ./wall { Ground, Problem, Strip, area_to_paint }
-import ./work { time_needed }
+import ./wall { Strip, area_to_paint }
 
 pub type Access = nothing_to_paint | on_foot | machine(Text)
 
 pub data Assignment { job: Job, access: Access }
-
-// The work that's done from one machine.
-pub data Load { minutes: Minutes = 0, area: SquareFeet = 0 }
-
-pub data Setup { sq_ft: SquareFeet, cost: Usd }
-
-pub data Rental {
-  kind: MachineKind,
-  days: Int,        // its working days
-  booked: Booking,  // which may cover more
-  rent: Usd,
-  delivery: Usd,
-  setup: Setup? = none,  // if the machine has a price for it
-}
-
-// A budget that was saved before there were weekly rates has no `booked`, and went by the day.
-pub data SavedRental {
-  kind: MachineKind,
-  days: Int,
-  booked: Booking?,
-  rent: Usd,
-  delivery: Usd,
-  setup: Setup?,
-}
-
-pub Rental is StandIn {
-  fn stand_in(self) -> SavedRental {
-    Rental { kind, days, booked, rent, delivery, setup } = self
-    SavedRental { kind, days, booked, rent, delivery, setup }
-  }
-
-  fn from_stand_in(take saved: SavedRental) -> Rental? {
-    SavedRental { kind, days, booked, rent, delivery, setup } = saved
-    Rental { kind, days, booked: booked else Booking { days }, rent, delivery, setup }
-  }
-}
-
-internal fn Load.with_job(self, job: Job) -> Load {
-  Load { minutes: plus(@minutes, job.minutes), area: plus(@area, job.painted_sq_ft) }
-}
-
-pub spec fn cents_charged(rental: Rental) -> Int {
-  rental.rent.units + rental.delivery.units + (rental.setup?.cost.units else 0)
-}
-
-pub spec fn is_ordinary_load(load: Load) -> Bool {
-  load.minutes.units <= most_time and load.area.units <= most_face
-}
-
-// This is worded from the strip and the rates alone, and shares nothing with the code that chooses.
-pub spec fn is_safe(access: Access, strip: Strip, rates: Rates) -> Bool {
-  match access {
-    :nothing_to_paint => area_to_paint(strip) == 0
-    :on_foot => strip.height <= rates.reach_on_foot
-    :machine(name) => rates.equipment.get(name) is some(machine)
-      and machine.reach >= strip.height
-      and machine.stands_on.has(strip.ground)
-  }
-}
-
-// A strip that names a machine is painted from that and nothing else, if it's painted at all.
-pub spec fn is_as_named(access: Access, strip: Strip) -> Bool {
-  name = strip.machine else return true
-  if area_to_paint(strip) == 0 { access == :nothing_to_paint } else { access == :machine(name) }
-}
-
-// These machines are all in the rates, and every job that needs a machine has one that can do it.
-pub spec fn is_fleet_for(names: [Text], jobs: [Job], rates: Rates) -> Bool {
-  (every name in names { rates.equipment.has(name) }) and every job in jobs {
-    if job.needs_machine(rates) { can_any_do(names, job, rates) }
-  }
-}
-
-pub spec fn can_any_do(names: [Text], job: Job, rates: Rates) -> Bool {
-  any name in names {
-    rates.equipment.get(name) is some(machine) and can_do(machine, job)
-  }
-}
-
-// The machine that's named can do the job, or if none is, one of the fleet can.
-pub spec fn can_be_met(request: Request, fleet: [Text], rates: Rates) -> Bool {
-  job = request.job
-  name = request.machine else return not job.needs_machine(rates) or can_any_do(fleet, job, rates)
-  rates.equipment.get(name) is some(machine) and (job.painted_sq_ft == 0 or can_do(machine, job))
-}
 
 // Gives each job to the machine that's named, or else to the first in the fleet that can do it.
 pub fn assign(requests: [Request], fleet: [Text], rates: Rates) -> List<Assignment> {
@@ -142,202 +52,41 @@ fn access_to(request: Request, fleet: [Text], rates: Rates) -> Access {
   :machine(name)
 }
 
-spec fn is_used(name: Text, strips: [Assignment]) -> Bool {
-  any strip in strips { strip.access == :machine(name) }
-}
+// The rest are terms for claims.
 
-spec fn is_at_listed_prices(rental: Rental, machine: Machine) -> Bool {
-  rental.kind == machine.kind
-    and rental.delivery == machine.delivery
-    and rental.rent.units == cents_for(mix_of(rental.booked), machine)
-}
-
-// There's a rental for just the machines that are used, and each pays for one delivery.
-pub spec fn is_billed_once(rentals: Map<Text, Rental>, strips: [Assignment], rates: Rates) -> Bool {
-  (every name: Text { rentals.has(name) == is_used(name, strips) })
-    and every name, rental in rentals {
-      rates.equipment.get(name) is some(machine) and is_at_listed_prices(rental, machine)
-    }
-}
-
-spec fn time_on(name: Text, strips: [Assignment]) -> Int {
-  strips.sum(strip => if strip.access == :machine(name) { strip.job.minutes.units } else { 0 })
-}
-
-// Each machine is rented for long enough to do the work on its strips, and not a day longer.
-pub spec fn is_rented_for_its_work(
-  rentals: Map<Text, Rental>,
-  strips: [Assignment],
-  rates: Rates,
-) -> Bool {
-  every name, rental in rentals {
-    are_days_for(rental.days, time_on(name, strips), rates.hours_per_day)
+// This is worded from the strip and the rates alone, and shares nothing with the code that chooses.
+pub spec fn is_safe(access: Access, strip: Strip, rates: Rates) -> Bool {
+  match access {
+    :nothing_to_paint => area_to_paint(strip) == 0
+    :on_foot => strip.height <= rates.reach_on_foot
+    :machine(name) => rates.equipment.get(name) is some(machine)
+      and machine.reach >= strip.height
+      and machine.stands_on.has(strip.ground)
   }
 }
 
-// Each machine is booked for at least its working days, and no mix of its rates is better.
-pub spec fn is_booked_at_best(rentals: Map<Text, Rental>, rates: Rates) -> Bool {
-  every name, rental in rentals {
-    rates.equipment.get(name) is some(machine)
-      and is_best_booking(rental.booked, rental.days, machine, rates.days_per_week)
+// A strip that names a machine is painted from that and nothing else, if it's painted at all.
+pub spec fn is_as_named(access: Access, strip: Strip) -> Bool {
+  name = strip.machine else return true
+  if area_to_paint(strip) == 0 { access == :nothing_to_paint } else { access == :machine(name) }
+}
+
+// These machines are all in the rates, and every job that needs a machine has one that can do it.
+pub spec fn is_fleet_for(names: [Text], jobs: [Job], rates: Rates) -> Bool {
+  (every name in names { rates.equipment.has(name) }) and every job in jobs {
+    if job.needs_machine(rates) { can_any_do(names, job, rates) }
   }
 }
 
-spec fn area_on(name: Text, strips: [Assignment]) -> Int {
-  strips.sum(strip => if strip.access == :machine(name) {
-    strip.job.painted_sq_ft.units
-  } else {
-    0
-  })
-}
-
-spec fn is_setup_for(setup: Setup?, area: Int, machine: Machine) -> Bool {
-  price = machine.setup_per_sq_ft.units
-  charged = setup else return price == 0
-  price > 0 and charged.sq_ft.units == area and is_nearest_cent(charged.cost, price * area, 10_000)
-}
-
-// A machine that has a setup price pays it on the area that's painted from it, rounded once.
-pub spec fn is_set_up_for_its_work(
-  rentals: Map<Text, Rental>,
-  strips: [Assignment],
-  rates: Rates,
-) -> Bool {
-  every name, rental in rentals {
-    rates.equipment.get(name) is some(machine)
-      and is_setup_for(rental.setup, area_on(name, strips), machine)
+pub spec fn can_any_do(names: [Text], job: Job, rates: Rates) -> Bool {
+  any name in names {
+    rates.equipment.get(name) is some(machine) and can_do(machine, job)
   }
 }
 
-pub spec fn is_no_credit(rental: Rental) -> Bool {
-  rental.rent >= 0 and rental.delivery >= 0 and (rental.setup?.cost else 0) >= 0
+// The machine that's named can do the job, or if none is, one of the fleet can.
+pub spec fn can_be_met(request: Request, fleet: [Text], rates: Rates) -> Bool {
+  job = request.job
+  name = request.machine else return not job.needs_machine(rates) or can_any_do(fleet, job, rates)
+  rates.equipment.get(name) is some(machine) and (job.painted_sq_ft == 0 or can_do(machine, job))
 }
-
-pub fn rentals_for(strips: [Assignment], rates: Rates) -> Map<Text, Rental> {
-  proved require every strip in strips { strip.job.minutes >= 0 and strip.job.painted_sq_ft >= 0 }
-  proved require every strip in strips {
-    if strip.access is :machine(name) { strip.job.minutes > 0 and rates.equipment.has(name) }
-  }
-
-  claim if succeeds { is_billed_once(result, strips, rates) }
-  claim if succeeds {
-    every _, rental in result { rental.days >= 1 and is_no_credit(rental) }
-  }
-
-  claim if succeeds { is_rented_for_its_work(result, strips, rates) }
-  claim if succeeds { is_booked_at_best(result, rates) }
-  claim if succeeds { is_set_up_for_its_work(result, strips, rates) }
-
-  spec is_ordinary = are_ordinary_rates(rates)
-    and strips.sum(s => s.job.minutes.units) <= most_time
-    and strips.sum(s => s.job.painted_sq_ft.units) <= most_face
-  claim if is_ordinary {
-    succeeds and every _, rental in result { cents_charged(rental) <= most_cents }
-  }
-
-  claim if succeeds { result.size <= rates.equipment.size }
-
-  var work_by_machine = Map<Text, Load>()
-  for at, strip in strips {
-    invariant every name: Text { work_by_machine.has(name) == is_used(name, strips[..at]) }
-    invariant every name: Text {
-      (work_by_machine.get(name)?.minutes.units else 0) == time_on(name, strips[..at])
-    }
-
-    invariant every name: Text {
-      (work_by_machine.get(name)?.area.units else 0) == area_on(name, strips[..at])
-    }
-
-    invariant every _, load in work_by_machine {
-      0 <= load.area.units <= strips[..at].sum(s => s.job.painted_sq_ft.units)
-    }
-
-    invariant every _, load in work_by_machine {
-      0 < load.minutes.units <= strips[..at].sum(s => s.job.minutes.units)
-    }
-
-    prove strips[..at].sum(s => s.job.minutes.units) + strip.job.minutes.units
-      <= strips.sum(s => s.job.minutes.units)
-    prove strips[..at].sum(s => s.job.painted_sq_ft.units) + strip.job.painted_sq_ft.units
-      <= strips.sum(s => s.job.painted_sq_ft.units)
-    if strip.access is :machine(name) {
-      edit load = work_by_machine.get_or_insert(name, Load {})
-      load = load.with_job(strip.job)
-    }
-  }
-
-  var rentals = Map<Text, Rental>()
-  for name, load in work_by_machine {
-    invariant every hired: Text {
-      rentals.has(hired) == (work_by_machine.has(hired) and not _rest.has(hired))
-    }
-
-    invariant every hired, rental in rentals {
-      rates.equipment.get(hired) is some(machine)
-        and is_at_listed_prices(rental, machine)
-        and are_days_for(rental.days, work_by_machine[hired].minutes.units, rates.hours_per_day)
-    }
-
-    invariant is_booked_at_best(rentals, rates)
-    invariant is_set_up_for_its_work(rentals, strips, rates)
-    invariant every _, rental in rentals { is_no_credit(rental) }
-    invariant if is_ordinary {
-      every _, rental in rentals { cents_charged(rental) <= most_cents }
-    }
-
-    rentals[name] = rental_of(rates.equipment[name], load, rates)
-  }
-
-  proof pigeonhole(rentals.keys(), name => name, rates.equipment.keys())
-  rentals
-}
-
-pub fn rental_of(machine: Machine, load: Load, rates: Rates) -> Rental {
-  proved require load.minutes >= 0 and load.area >= 0
-  claim if succeeds {
-    is_at_listed_prices(result, machine) and is_no_credit(result)
-  }
-
-  claim if succeeds {
-    is_best_booking(result.booked, result.days, machine, rates.days_per_week)
-  }
-
-  claim if succeeds { is_setup_for(result.setup, load.area.units, machine) }
-  claim if succeeds {
-    are_days_for(result.days, load.minutes.units, rates.hours_per_day)
-  }
-
-  claim if load.minutes.units <= 6 * most_time
-      and load.area.units <= 6 * most_face
-      and rates.hours_per_day >= 1
-      and is_ordinary_machine(machine) {
-    succeeds and cents_charged(result) <= most_cents
-  }
-
-  days = whole_days(load.minutes, rates.hours_per_day)
-  booked = book(days, machine, rates.days_per_week)
-  Rental {
-    kind: machine.kind,
-    days,
-    booked,
-    rent: rent_for(booked, machine),
-    delivery: machine.delivery,
-    setup: setup_of(machine, load.area),
-  }
-}
-
-fn setup_of(machine: Machine, area: SquareFeet) -> Setup? {
-  proved require area >= 0
-  claim if succeeds {
-    is_setup_for(result, area.units, machine) and (result?.cost else 0) >= 0
-  }
-
-  claim if area.units <= 6 * most_face and is_ordinary_machine(machine) {
-    succeeds and (result?.cost.units else 0) <= 6000 * most_face
-  }
-
-  if machine.setup_per_sq_ft == 0 { return none }
-  Setup { sq_ft: area, cost: to_cents(over_area(machine.setup_per_sq_ft, area)) }
-}
-
-internal fn Rental.cost(self) -> Usd { plus(plus(@rent, @delivery), @setup?.cost else 0) }

@@ -1,9 +1,6 @@
 // Prices a wall at the given rates. The claims on `estimate` are the library's guarantees.
 import json { Json }
-import ./access {
-  Assignment, Rental, assign, cents_charged, is_as_named, is_billed_once, is_booked_at_best,
-  is_no_credit, is_rented_for_its_work, is_safe, is_set_up_for_its_work, rentals_for,
-}
+import ./access { Assignment, assign, is_as_named, is_safe }
 import ./fleet
 import ./job { is_job_for }
 import ./ordinary {
@@ -11,6 +8,10 @@ import ./ordinary {
 }
 import ./permit { Permit, is_permit_for }
 import ./rates { Percent, Rates }
+import ./rental {
+  Rental, cents_charged, is_billed_once, is_booked_at_best, is_no_credit, is_rented_for_its_work,
+  is_set_up_for_its_work, rentals_for,
+}
 import ./request { named_loads, unnamed_jobs }
 import ./supplies { Purchase, are_days_for, buy, is_just_enough, whole_days }
 import ./survey { Survey, can_be_painted, is_fair }

@@ -1,6 +1,6 @@
-import ./access { Access, Setup }
 import ./booking { Booking }
 import ./rates { Detail, Machine, PermitFees, Product, Surface }
+import ./rental { Setup }
 import ./samples { access_in, brick_strip, door, round_rates, wall_of, window }
 import ./wall { Opening, Strip, StripError, Strips }
 

@@ -11,12 +11,14 @@
 //
 // The work of a strip that names its machine is paid for whatever the ranking. So a fleet's cost is
 // just what it adds to that, which is nothing for a job that fits in a named machine's spare time.
-import ./access { Load, can_any_do, is_fleet_for, is_ordinary_load, rental_of }
+import ./access { can_any_do, is_fleet_for }
 import ./job { Job, can_do, total_area, total_time }
+import ./load { Load, is_ordinary_load }
 import ./ordinary {
   are_ordinary_rates, is_ordinary_machine, most_cents, most_face, most_machines, most_time,
 }
 import ./rates { Machine, Rates }
+import ./rental { rental_of }
 import ./units { Usd, plus }
 import ./wall { Ground }
 

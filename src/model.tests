@@ -1,11 +1,12 @@
 // Compares `estimate` with a slow, plain model on generated walls. The model is written from
 // the rules, works in plain integers, and tries every ranking of the machines.
-import ./access { Access, Assignment, Rental, Setup }
+import ./access { Access, Assignment }
 import ./booking { Booking, book }
 import ./budget { Budget, Items, estimate }
 import ./job { Job }
 import ./permit { Permit }
 import ./rates { Detail, Machine, Product, Rates, Surface, WorkingWeek }
+import ./rental { Rental, Setup }
 import ./samples { access_in, brick_strip, round_rates, wall_of }
 import ./sketches { Few, RatesSketch, StripSketches, named_wall_from, rates_from, wall_from }
 import ./supplies { Purchase }

@@ -1,8 +1,9 @@
 // Writes a budget as text for people to read.
 import printf
 import unicode
-import ./access { Access, Rental }
+import ./access { Access }
 import ./budget { Budget }
+import ./rental { Rental }
 import ./supplies { Purchase }
 import ./units { Usd, amount }
 

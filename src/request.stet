@@ -1,7 +1,7 @@
 // What a strip asks for: a job, and perhaps the machine to do it from.
 import ./job { Job, can_do, is_job_for, takes_time, total_area, total_time }
+import ./load { Load, is_ordinary_load }
 import ./ordinary { most_face, most_time }
-import ./access { Load, is_ordinary_load }
 import ./rates { Rates }
 import ./wall { Problem, Strip }
 
