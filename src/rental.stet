@@ -1,7 +1,7 @@
 // Prices the hire of each machine that's used: its rent, its delivery and its setup.
 import ./access { Assignment }
 import ./booking { Booking, book, cents_for, is_best_booking, mix_of, rent_for }
-import ./load { Load }
+import ./load { Load, loads_by_machine }
 import ./ordinary { are_ordinary_rates, is_ordinary_machine, most_cents, most_face, most_time }
 import ./rates { Machine, MachineKind, Rates }
 import ./supplies { are_days_for, whole_days }
@@ -46,35 +46,7 @@ pub fn rentals_for(strips: [Assignment], rates: Rates) -> Map<Text, Rental> {
 
   claim if succeeds { result.size <= rates.equipment.size }
 
-  var work_by_machine = Map<Text, Load>()
-  for at, strip in strips {
-    invariant every name: Text { work_by_machine.has(name) == is_used(name, strips[..at]) }
-    invariant every name: Text {
-      (work_by_machine.get(name)?.minutes.units else 0) == time_on(name, strips[..at])
-    }
-
-    invariant every name: Text {
-      (work_by_machine.get(name)?.area.units else 0) == area_on(name, strips[..at])
-    }
-
-    invariant every _, load in work_by_machine {
-      0 <= load.area.units <= strips[..at].sum(s => s.job.painted_sq_ft.units)
-    }
-
-    invariant every _, load in work_by_machine {
-      0 < load.minutes.units <= strips[..at].sum(s => s.job.minutes.units)
-    }
-
-    prove strips[..at].sum(s => s.job.minutes.units) + strip.job.minutes.units
-      <= strips.sum(s => s.job.minutes.units)
-    prove strips[..at].sum(s => s.job.painted_sq_ft.units) + strip.job.painted_sq_ft.units
-      <= strips.sum(s => s.job.painted_sq_ft.units)
-    if strip.access is :machine(name) {
-      edit load = work_by_machine.get_or_insert(name, Load {})
-      load = load.with_job(strip.job)
-    }
-  }
-
+  work_by_machine = loads_by_machine(strips, strip => strip.job, machine_used)
   var rentals = Map<Text, Rental>()
   for name, load in work_by_machine {
     invariant every hired: Text {
@@ -99,6 +71,10 @@ pub fn rentals_for(strips: [Assignment], rates: Rates) -> Map<Text, Rental> {
 
   proof pigeonhole(rentals.keys(), name => name, rates.equipment.keys())
   rentals
+}
+
+fn machine_used(strip: Assignment) -> Str? {
+  if strip.access is :machine(name) { name } else { none }
 }
 
 pub fn rental_of(machine: Machine, load: Load, rates: Rates) -> Rental {

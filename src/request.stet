@@ -1,6 +1,6 @@
 // What a strip asks for: a job, and perhaps the machine to do it from.
 import ./job { Job, can_do, is_job_for, takes_time, total_area, total_time }
-import ./load { Load, is_ordinary_load }
+import ./load { Load, is_ordinary_load, loads_by_machine }
 import ./ordinary { most_face, most_time }
 import ./rates { Rates }
 import ./wall { Problem, Strip }
@@ -44,22 +44,7 @@ pub fn named_loads(requests: [Request]) -> Map<Text, Load> {
     succeeds and every _, load in result { is_ordinary_load(load) }
   }
 
-  var loads = Map<Text, Load>()
-  for at, request in requests {
-    invariant every _, load in loads {
-      0 <= load.minutes.units <= requests[..at].sum(r => r.job.minutes.units)
-    }
-
-    invariant every _, load in loads {
-      0 <= load.area.units <= requests[..at].sum(r => r.job.painted_sq_ft.units)
-    }
-
-    name = request.machine else continue
-    edit load = loads.get_or_insert(name, Load {})
-    load = load.with_job(request.job)
-  }
-
-  loads
+  loads_by_machine(requests, request => request.job, request => request.machine)
 }
 
 pub spec fn is_request_for(request: Request, strip: Strip, rates: Rates) -> Bool {
