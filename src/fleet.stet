@@ -20,7 +20,7 @@ import ./ordinary {
 import ./rates { Machine, Rates }
 import ./rental { rental_of }
 import ./units { Usd, plus }
-import ./wall { Ground }
+import ./wall { Ground, ground_count }
 
 part proofs/fleet
 
@@ -40,7 +40,7 @@ type Queue { jobs: List<Job>, loads: List<Load> }
   }
 
 // How many jobs have been taken from the queue for each kind of ground.
-type Progress = [Int; 5]
+type Progress = [Int; ground_count]
 
 fn progress_by(count_in: fn(Int) -> Int) -> Progress {
   [count_in(0), count_in(1), count_in(2), count_in(3), count_in(4)]
@@ -80,7 +80,7 @@ pub fn cheapest(jobs: [Job], named: Map<Text, Load>, rates: Rates) -> List<Text>
   candidates = candidates_for(queues, named, rates)
   finished: Progress = progress_by(at => queues[at].jobs.size)
   var search = Search { fleets: Map(), waiting: Heap() }
-  search.keep([0; 5], Fleet { machines: [], cost: 0 })
+  search.keep([0; ground_count], Fleet { machines: [], cost: 0 })
   loop {
     invariant is_sound(search, queues, rates)
 
@@ -111,7 +111,7 @@ fn is_earlier(a: Progress, b: Progress) -> Bool { a < b }
 
 // They're sorted by name, so that a tie doesn't depend on the order of the equipment in the rates.
 fn candidates_for(queues: [Queue], named: Map<Text, Load>, rates: Rates) -> List<Candidate> {
-  proved require queues.size == 5
+  proved require queues.size == ground_count
   proved require every _, load in named { load.minutes >= 0 and load.area >= 0 }
   claim if succeeds {
     every candidate in result { is_listed(candidate, queues, rates) }
@@ -156,7 +156,7 @@ fn queues_of(jobs: [Job], rates: Rates) -> List<Queue> {
     }
   }
 
-  claim if succeeds { result.size == 5 }
+  claim if succeeds { result.size == ground_count }
   claim if total_time(jobs) <= most_time and total_area(jobs) <= most_face {
     succeeds and are_short(result)
   }
@@ -255,8 +255,8 @@ fn Search.extend(
 fn Candidate.cost_of_adding(self, more: Load, rates: Rates) -> Usd {
   proved require more.minutes >= 0 and more.area >= 0
   claim if is_ordinary_candidate(self)
-      and more.minutes.units <= 5 * most_time
-      and more.area.units <= 5 * most_face
+      and more.minutes.units <= ground_count * most_time
+      and more.area.units <= ground_count * most_face
       and rates.hours_per_day >= 1 {
     succeeds and -most_cents <= result.units <= most_cents
   }
@@ -266,11 +266,13 @@ fn Candidate.cost_of_adding(self, more: Load, rates: Rates) -> Usd {
 }
 
 fn load_between(before: Progress, after: Progress, queues: [Queue]) -> Load {
-  proved require queues.size == 5
+  proved require queues.size == ground_count
     and every at, queue in queues { 0 <= before[at] <= after[at] <= queue.jobs.size }
   claim if succeeds { result.minutes >= 0 and result.area >= 0 }
   claim if are_short(queues) {
-    succeeds and result.minutes.units <= 5 * most_time and result.area.units <= 5 * most_face
+    succeeds
+      and result.minutes.units <= ground_count * most_time
+      and result.area.units <= ground_count * most_face
   }
 
   var load = Load {}

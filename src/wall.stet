@@ -5,6 +5,7 @@ import ./units { Length, SquareFeet, amount, area_of, plus, times }
 part proofs/wall
 
 pub type Ground = sidewalk | pavement | soil | slope | stairs
+pub const ground_count = Ground.all.size
 
 pub type OpeningKind = window | door
 pub type Count = Int where it >= 1, "must be at least 1"

@@ -27,13 +27,13 @@ spec fn is_fleet_at(names: [Text], taken: Progress, queues: [Queue], rates: Rate
 }
 
 spec fn is_sound(search: Search, queues: [Queue], rates: Rates) -> Bool {
-  queues.size == 5
+  queues.size == ground_count
     and (every taken in search.waiting.items() { search.fleets.has(taken) })
     and every taken, fleet in search.fleets { is_fleet_at(fleet.machines, taken, queues, rates) }
 }
 
 spec fn is_listed(candidate: Candidate, queues: [Queue], rates: Rates) -> Bool {
-  queues.size == 5
+  queues.size == ground_count
     and rates.equipment.get(candidate.name) == candidate.machine
     and every at, queue in queues {
       0 <= candidate.limits[at] <= queue.jobs.size and every place, job in queue.jobs {
@@ -53,7 +53,7 @@ spec fn leads_on(taken: Progress, search: Search) -> Bool {
 }
 
 spec fn helps(next: Candidate, taken: Progress) -> Bool {
-  any at in 0..5 { next.limits[at] > taken[at] }
+  any at in 0..ground_count { next.limits[at] > taken[at] }
 }
 
 spec fn has_tried(next: Candidate, taken: Progress, search: Search) -> Bool {
@@ -80,7 +80,7 @@ spec fn furthest_of(all_taken: [Progress]) -> Progress {
   claim if all_taken.size > 0 { all_taken.has(result) }
   claim every taken in all_taken { count_of(taken) <= count_of(result) }
 
-  last = all_taken.last() else return [0; 5]
+  last = all_taken.last() else return [0; ground_count]
   if all_taken.size == 1 { return last }
 
   other = furthest_of(all_taken[..all_taken.size - 1])
@@ -132,7 +132,8 @@ proof fn adding_a_machine(
   rates: Rates,
 ) {
   require is_fleet_at(names, before, queues, rates), is_listed(next, queues, rates)
-  require after != before, every at in 0..5 { after[at] == max(before[at], next.limits[at]) }
+  require after != before,
+    every at in 0..ground_count { after[at] == max(before[at], next.limits[at]) }
   claim is_fleet_at(names + [next.name], after, queues, rates)
   claim names.size < rates.equipment.size
   claim count_of(after) > count_of(before)
