@@ -4,7 +4,8 @@ import ./access { Assignment, assign, is_as_named, is_safe }
 import ./fleet
 import ./job { is_job_for }
 import ./ordinary {
-  are_ordinary_rates, is_ordinary_wall, most_cents, most_face, most_machines, most_time,
+  are_ordinary_rates, is_ordinary_wall, is_ordinary_work, least_to_paint, most_cents,
+  most_contingency_percent, most_face, most_subtotal_cents,
 }
 import ./permit { Permit, is_permit_for }
 import ./rates { Percent, Rates }
@@ -240,7 +241,7 @@ pub fn estimate(wall: Wall, rates: Rates) -> Budget {
 
   Survey { whole, requests } = survey.of(wall, rates)
   prove if are_ordinary_rates(rates) and is_ordinary_wall(wall.strips) {
-    whole.minutes.units <= most_time and 10_000 <= whole.area.units <= most_face
+    is_ordinary_work(whole, most_face) and whole.area.units >= least_to_paint
   }
 
   ranking = fleet.cheapest(unnamed_jobs(requests), named_loads(requests), rates)
@@ -261,14 +262,15 @@ pub fn estimate(wall: Wall, rates: Rates) -> Budget {
 
   prove has_no_credit(items)
   prove if are_ordinary_rates(rates) and is_ordinary_wall(wall.strips) {
-    cents_in(items) <= 2 * most_machines * most_cents
+    cents_in(items) <= most_subtotal_cents
   } by {
     sum_bounds(items.rentals.values(), rental => cents_charged(rental), 0, most_cents)
   }
 
   subtotal = items.subtotal()
   prove if are_ordinary_rates(rates) and is_ordinary_wall(wall.strips) {
-    0 <= subtotal.units <= 2 * most_machines * most_cents and rates.contingency_percent <= 100
+    0 <= subtotal.units <= most_subtotal_cents
+      and rates.contingency_percent <= most_contingency_percent
   }
 
   contingency = contingency_on(subtotal, rates.contingency_percent)

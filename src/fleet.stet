@@ -13,9 +13,10 @@
 // just what it adds to that, which is nothing for a job that fits in a named machine's spare time.
 import ./access { can_any_do, is_fleet_for }
 import ./job { Job, can_do, total_area, total_time }
-import ./load { Load, is_ordinary_load }
+import ./load { Load }
 import ./ordinary {
-  are_ordinary_rates, is_ordinary_machine, most_cents, most_face, most_machines, most_time,
+  are_ordinary_jobs, are_ordinary_rates, is_ordinary_load, is_ordinary_machine, is_within_walls,
+  least_hours_per_day, most_cents,
 }
 import ./rates { Machine, Rates }
 import ./rental { rental_of }
@@ -71,8 +72,7 @@ pub fn cheapest(jobs: [Job], named: Map<Text, Load>, rates: Rates) -> List<Text>
   claim if succeeds { is_fleet_for(result, jobs, rates) }
 
   spec is_ordinary = are_ordinary_rates(rates)
-    and total_time(jobs) <= most_time
-    and total_area(jobs) <= most_face
+    and are_ordinary_jobs(jobs)
     and every _, load in named { is_ordinary_load(load) }
   claim if is_ordinary { succeeds }
 
@@ -157,9 +157,7 @@ fn queues_of(jobs: [Job], rates: Rates) -> List<Queue> {
   }
 
   claim if succeeds { result.size == ground_count }
-  claim if total_time(jobs) <= most_time and total_area(jobs) <= most_face {
-    succeeds and are_short(result)
-  }
+  claim if are_ordinary_jobs(jobs) { succeeds and are_ordinary_queues(result) }
 
   prove every ground: Ground {
     total_time(jobs.filter(job => job.ground == ground and job.needs_machine(rates)))
@@ -182,10 +180,8 @@ fn queue_of(take jobs: List<Job>) -> Queue {
   }
 
   claim if succeeds { is_permutation(result.jobs, jobs) }
-  claim if total_time(jobs) <= most_time and total_area(jobs) <= most_face {
-    succeeds and every load in result.loads {
-      load.minutes.units <= most_time and load.area.units <= most_face
-    }
+  claim if are_ordinary_jobs(jobs) {
+    succeeds and every load in result.loads { is_ordinary_load(load) }
   }
 
   jobs.sort_by(job => job.height)
@@ -230,7 +226,7 @@ fn Search.extend(
   }
 
   spec is_ordinary = are_ordinary_rates(rates)
-    and are_short(queues)
+    and are_ordinary_queues(queues)
     and is_affordable(old self)
     and every next in candidates { is_ordinary_candidate(next) }
   claim if is_ordinary { succeeds and is_affordable(self) }
@@ -255,9 +251,8 @@ fn Search.extend(
 fn Candidate.cost_of_adding(self, more: Load, rates: Rates) -> Usd {
   proved require more.minutes >= 0 and more.area >= 0
   claim if is_ordinary_candidate(self)
-      and more.minutes.units <= ground_count * most_time
-      and more.area.units <= ground_count * most_face
-      and rates.hours_per_day >= 1 {
+      and is_within_walls(more, ground_count)
+      and rates.hours_per_day >= least_hours_per_day {
     succeeds and -most_cents <= result.units <= most_cents
   }
 
@@ -269,17 +264,11 @@ fn load_between(before: Progress, after: Progress, queues: [Queue]) -> Load {
   proved require queues.size == ground_count
     and every at, queue in queues { 0 <= before[at] <= after[at] <= queue.jobs.size }
   claim if succeeds { result.minutes >= 0 and result.area >= 0 }
-  claim if are_short(queues) {
-    succeeds
-      and result.minutes.units <= ground_count * most_time
-      and result.area.units <= ground_count * most_face
-  }
+  claim if are_ordinary_queues(queues) { succeeds and is_within_walls(result, ground_count) }
 
   var load = Load {}
   for at, queue in queues {
-    invariant if are_short(queues) {
-      load.minutes.units <= at * most_time and load.area.units <= at * most_face
-    }
+    invariant if are_ordinary_queues(queues) { is_within_walls(load, at) }
 
     from = queue.loads[before[at]]
     to = queue.loads[after[at]]

@@ -1,6 +1,6 @@
 // Adds up the work that's done from a machine.
 import ./job { Job, total_area, total_time }
-import ./ordinary { most_face, most_time }
+import ./ordinary { are_ordinary_jobs, is_ordinary_load }
 import ./units { Minutes, SquareFeet, plus }
 
 pub data Load { minutes: Minutes = 0, area: SquareFeet = 0 }
@@ -49,7 +49,7 @@ pub fn loads_by_machine<Item>(
     every _, load in result { load.minutes >= 0 and load.area >= 0 }
   }
 
-  claim if total_time(jobs) <= most_time and total_area(jobs) <= most_face {
+  claim if are_ordinary_jobs(jobs) {
     succeeds and every _, load in result { is_ordinary_load(load) }
   }
 
@@ -64,8 +64,4 @@ pub fn loads_by_machine<Item>(
   }
 
   loads
-}
-
-pub spec fn is_ordinary_load(load: Load) -> Bool {
-  load.minutes.units <= most_time and load.area.units <= most_face
 }

@@ -2,7 +2,10 @@
 import ./access { Assignment }
 import ./booking { Booking, book, cents_for, is_best_booking, mix_of, rent_for }
 import ./load { Load, loads_by_machine }
-import ./ordinary { are_ordinary_rates, is_ordinary_machine, most_cents, most_face, most_time }
+import ./ordinary {
+  are_ordinary_jobs, are_ordinary_rates, is_ordinary_machine, is_within_walls, least_hours_per_day,
+  most_cents, most_face, most_setup_cents, most_walls_per_machine,
+}
 import ./rates { Machine, MachineKind, Rates }
 import ./supplies { are_days_for, whole_days }
 import ./units { SquareFeet, Usd, is_nearest_cent, over_area, plus, to_cents }
@@ -37,9 +40,7 @@ pub fn rentals_for(strips: [Assignment], rates: Rates) -> Map<Text, Rental> {
   claim if succeeds { is_booked_at_best(result, rates) }
   claim if succeeds { is_set_up_for_its_work(result, strips, rates) }
 
-  spec is_ordinary = are_ordinary_rates(rates)
-    and strips.sum(s => s.job.minutes.units) <= most_time
-    and strips.sum(s => s.job.painted_sq_ft.units) <= most_face
+  spec is_ordinary = are_ordinary_rates(rates) and are_ordinary_jobs(strips.map(strip => strip.job))
   claim if is_ordinary {
     succeeds and every _, rental in result { cents_charged(rental) <= most_cents }
   }
@@ -92,9 +93,8 @@ pub fn rental_of(machine: Machine, load: Load, rates: Rates) -> Rental {
     are_days_for(result.days, load.minutes.units, rates.hours_per_day)
   }
 
-  claim if load.minutes.units <= 6 * most_time
-      and load.area.units <= 6 * most_face
-      and rates.hours_per_day >= 1
+  claim if is_within_walls(load, most_walls_per_machine)
+      and rates.hours_per_day >= least_hours_per_day
       and is_ordinary_machine(machine) {
     succeeds and cents_charged(result) <= most_cents
   }
@@ -117,8 +117,8 @@ fn setup_of(machine: Machine, area: SquareFeet) -> Setup? {
     is_setup_for(result, area.units, machine) and (result?.cost else 0) >= 0
   }
 
-  claim if area.units <= 6 * most_face and is_ordinary_machine(machine) {
-    succeeds and (result?.cost.units else 0) <= 6000 * most_face
+  claim if area.units <= most_walls_per_machine * most_face and is_ordinary_machine(machine) {
+    succeeds and (result?.cost.units else 0) <= most_setup_cents
   }
 
   if machine.setup_per_sq_ft == 0 { return none }

@@ -1,7 +1,7 @@
 // What a strip asks for: a job, and perhaps the machine to do it from.
 import ./job { Job, can_do, is_job_for, takes_time, total_area, total_time }
-import ./load { Load, is_ordinary_load, loads_by_machine }
-import ./ordinary { most_face, most_time }
+import ./load { Load, loads_by_machine }
+import ./ordinary { are_ordinary_jobs, is_ordinary_load }
 import ./rates { Rates }
 import ./wall { Problem, Strip }
 
@@ -39,8 +39,7 @@ pub fn named_loads(requests: [Request]) -> Map<Text, Load> {
     every _, load in result { load.minutes >= 0 and load.area >= 0 }
   }
 
-  claim if requests.sum(r => r.job.minutes.units) <= most_time
-      and requests.sum(r => r.job.painted_sq_ft.units) <= most_face {
+  claim if are_ordinary_jobs(requests.map(request => request.job)) {
     succeeds and every _, load in result { is_ordinary_load(load) }
   }
 

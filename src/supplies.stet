@@ -1,5 +1,5 @@
 // Turns exact amounts of work into what can be bought: whole cans and whole days.
-import ./ordinary { is_ordinary_product, most_cents }
+import ./ordinary { is_ordinary_product, most_cents, most_coverage }
 import ./rates { Product, WorkingDay }
 import ./units { Coverage, Minutes, Usd, times }
 
@@ -15,7 +15,7 @@ pub spec fn is_just_enough(purchase: Purchase, need: Int, product: Product) -> B
 
 pub fn buy(need: Coverage, product: Product) -> Purchase {
   claim if succeeds { is_just_enough(result, need.units, product) }
-  claim if 0 <= need <= 100_000_000 and is_ordinary_product(product) {
+  claim if 0 <= need.units <= most_coverage and is_ordinary_product(product) {
     succeeds and result.cost.units <= most_cents
   }
 

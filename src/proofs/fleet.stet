@@ -160,10 +160,8 @@ spec fn is_ordinary_candidate(candidate: Candidate) -> Bool {
     and candidate.named_cost.units <= most_cents
 }
 
-spec fn are_short(queues: [Queue]) -> Bool {
+spec fn are_ordinary_queues(queues: [Queue]) -> Bool {
   every queue in queues {
-    every load in queue.loads {
-      load.minutes.units <= most_time and load.area.units <= most_face
-    }
+    every load in queue.loads { is_ordinary_load(load) }
   }
 }
