@@ -102,6 +102,8 @@ fn per_sq_ft(total: Usd, area: SquareFeet) -> Usd? {
   each_one
 }
 
+// The claims are grouped by rule. One that's marked "in plain words" follows from those above it.
+// It's kept as a second wording, which would catch a slip in the spec functions that they use.
 pub fn estimate(wall: Wall, rates: Rates) -> Budget {
   claim never panics
 
@@ -119,6 +121,7 @@ pub fn estimate(wall: Wall, rates: Rates) -> Budget {
     succeeds
   }
 
+  // A refusal names the first strip that can't be painted, and gives a true reason.
   claim if fails StripError(refusal) { is_fair(refusal, wall.strips, rates) }
 
   // The budget describes the wall that was given, strip by strip and as a whole.
@@ -146,36 +149,36 @@ pub fn estimate(wall: Wall, rates: Rates) -> Budget {
       and every at, strip in wall.strips { is_safe(result.strips[at].access, strip, rates) }
   }
 
-  // A strip that names a machine is painted from no other, and that machine is paid for.
+  // A strip that names a machine is painted from no other.
   claim if succeeds {
     result.strips.size == wall.strips.size
       and every at, strip in wall.strips { is_as_named(result.strips[at].access, strip) }
   }
 
+  // Each machine that's used has one rental and one delivery, and no other machine has any.
+  claim if succeeds { is_billed_once(result.items.rentals, result.strips, rates) }
+
+  // In plain words, a machine that's named for some painting is paid for.
   claim if succeeds {
     every strip in wall.strips {
       if strip.machine is some(name) and area_to_paint(strip) > 0 { result.items.rentals.has(name) }
     }
   }
 
-  // Machines and the permit are paid for once, and their days are just those that their work takes.
-  claim if succeeds { is_billed_once(result.items.rentals, result.strips, rates) }
+  // A machine's working days are just those that its work takes, and it has at least one.
   claim if succeeds {
     is_rented_for_its_work(result.items.rentals, result.strips, rates)
   }
 
   claim if succeeds {
-    is_permit_for(result.items.permit, result.strips.map(s => s.job), rates)
+    every _, rental in result.items.rentals { rental.days >= 1 }
   }
 
-  // Each machine is booked by the best mix of periods for those days, and set up for its own
-  // strips.
+  // It's booked by the best mix of periods for those days.
   claim if succeeds { is_booked_at_best(result.items.rentals, rates) }
-  claim if succeeds {
-    is_set_up_for_its_work(result.items.rentals, result.strips, rates)
-  }
 
-  // No machine is booked for too short a time, or costs more than it would have by the day.
+  // In plain words, it isn't booked for too short a time, and costs no more than it would by the
+  // day.
   claim if succeeds {
     every name, rental in result.items.rentals {
       (rental.booked.months * 4 + rental.booked.weeks) * rates.days_per_week + rental.booked.days
@@ -185,11 +188,17 @@ pub fn estimate(wall: Wall, rates: Rates) -> Budget {
     }
   }
 
-  // No machine is used without a working day, and nobody works above a sidewalk without a permit.
+  // It's set up for the area of its own strips.
   claim if succeeds {
-    every _, rental in result.items.rentals { rental.days >= 1 }
+    is_set_up_for_its_work(result.items.rentals, result.strips, rates)
   }
 
+  // One permit covers just the days of work above a sidewalk.
+  claim if succeeds {
+    is_permit_for(result.items.permit, result.strips.map(s => s.job), rates)
+  }
+
+  // In plain words, nobody works above a sidewalk without a permit.
   claim if succeeds and wall.strips.any(s => s.ground == :sidewalk and area_to_paint(s) > 0) {
     result.items.permit is some(issued) and issued.days >= 1
   }
