@@ -89,8 +89,12 @@ spec fn fit_in_rows(opening: Opening, strip: Strip) -> Bool {
 }
 
 pub spec fn openings_fit(strip: Strip) -> Bool {
-  strip.openings.all(opening => opening.width <= strip.width and opening.height <= strip.height)
-    and strip.openings.all(opening => fit_in_rows(opening, strip))
+  // This follows from the rows, since none go across or up a strip that's too small for one.
+  claim if result {
+    strip.openings.all(opening => opening.width <= strip.width and opening.height <= strip.height)
+  }
+
+  strip.openings.all(opening => fit_in_rows(opening, strip))
     and strip.openings.sum(opening => area_taken(opening)) <= strip.width.units * strip.height.units
 }
 
