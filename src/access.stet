@@ -8,11 +8,11 @@ pub type Access = nothing_to_paint | on_foot | machine(Text)
 
 pub data Assignment { job: Job, access: Access }
 
-// Gives each job to the machine that's named, or else to the first in the fleet that can do it.
-pub fn assign(requests: [Request], fleet: [Text], rates: Rates) -> List<Assignment> {
-  proved require every name in fleet { rates.equipment.has(name) }
+// Gives each job to the machine that's named, or else to the first in the ranking that can do it.
+pub fn assign(requests: [Request], ranking: [Text], rates: Rates) -> List<Assignment> {
+  proved require every name in ranking { rates.equipment.has(name) }
   proved require every request in requests {
-    takes_time(request.job) and can_be_met(request, fleet, rates)
+    takes_time(request.job) and can_be_met(request, ranking, rates)
   }
 
   claim never panics
@@ -30,12 +30,15 @@ pub fn assign(requests: [Request], fleet: [Text], rates: Rates) -> List<Assignme
     }
   }
 
-  requests.map(request => Assignment { job: request.job, access: access_to(request, fleet, rates) })
+  requests.map(request => Assignment {
+    job: request.job,
+    access: access_to(request, ranking, rates),
+  })
 }
 
-fn access_to(request: Request, fleet: [Text], rates: Rates) -> Access {
-  proved require takes_time(request.job) and every name in fleet { rates.equipment.has(name) }
-  proved require can_be_met(request, fleet, rates)
+fn access_to(request: Request, ranking: [Text], rates: Rates) -> Access {
+  proved require takes_time(request.job) and every name in ranking { rates.equipment.has(name) }
+  proved require can_be_met(request, ranking, rates)
   claim every strip: Strip {
     if is_request_for(request, strip, rates) {
       is_safe(result, strip, rates) and is_as_named(result, strip)
@@ -47,8 +50,8 @@ fn access_to(request: Request, fleet: [Text], rates: Rates) -> Access {
   if request.machine is some(named) { return :machine(named) }
   if job.height <= rates.reach_on_foot { return :on_foot }
 
-  name = fleet.first_where(name => can_do(rates.equipment[name], job))
-    else panic("the fleet has a machine for every job")
+  name = ranking.first_where(name => can_do(rates.equipment[name], job))
+    else panic("the ranking has a machine for every job")
   :machine(name)
 }
 
@@ -72,9 +75,9 @@ pub spec fn is_as_named(access: Access, strip: Strip) -> Bool {
 }
 
 // These machines are all in the rates, and every job that needs a machine has one that can do it.
-pub spec fn is_fleet_for(names: [Text], jobs: [Job], rates: Rates) -> Bool {
-  (every name in names { rates.equipment.has(name) }) and every job in jobs {
-    if job.needs_machine(rates) { can_any_do(names, job, rates) }
+pub spec fn is_ranking_for(ranking: [Text], jobs: [Job], rates: Rates) -> Bool {
+  (every name in ranking { rates.equipment.has(name) }) and every job in jobs {
+    if job.needs_machine(rates) { can_any_do(ranking, job, rates) }
   }
 }
 
@@ -84,9 +87,9 @@ pub spec fn can_any_do(names: [Text], job: Job, rates: Rates) -> Bool {
   }
 }
 
-// The machine that's named can do the job, or if none is, one of the fleet can.
-pub spec fn can_be_met(request: Request, fleet: [Text], rates: Rates) -> Bool {
+// The machine that's named can do the job, or if none is, one that's ranked can.
+pub spec fn can_be_met(request: Request, ranking: [Text], rates: Rates) -> Bool {
   job = request.job
-  name = request.machine else return not job.needs_machine(rates) or can_any_do(fleet, job, rates)
+  name = request.machine else return not job.needs_machine(rates) or can_any_do(ranking, job, rates)
   rates.equipment.get(name) is some(machine) and (job.painted_sq_ft == 0 or can_do(machine, job))
 }

@@ -253,7 +253,7 @@ pub fn estimate(wall: Wall, rates: Rates) -> Budget {
     is_ordinary_work(whole, most_face) and whole.area.units >= least_to_paint
   }
 
-  ranking = fleet.cheapest(unnamed_jobs(requests), named_loads(requests), rates)
+  ranking = fleet.cheapest_ranking(unnamed_jobs(requests), named_loads(requests), rates)
   strips = assign(requests, ranking, rates)
   jobs = strips.map(strip => strip.job)
   prove strips.sum(s => s.job.minutes.units) == whole.minutes.units

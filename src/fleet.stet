@@ -11,7 +11,7 @@
 //
 // The work of a strip that names its machine is paid for whatever the ranking. So a fleet's cost is
 // just what it adds to that, which is nothing for a job that fits in a named machine's spare time.
-import ./access { can_any_do, is_fleet_for }
+import ./access { can_any_do, is_ranking_for }
 import ./job { Job, can_do, total_area, total_time }
 import ./load { Load }
 import ./ordinary {
@@ -43,6 +43,7 @@ type Queue { jobs: List<Job>, loads: List<Load> }
 // How many jobs have been taken from the queue for each kind of ground.
 type Progress = [Int; ground_count]
 
+// This and `count_of` have a term for each kind of ground.
 fn progress_by(count_in: fn(Int) -> Int) -> Progress {
   [count_in(0), count_in(1), count_in(2), count_in(3), count_in(4)]
 }
@@ -57,6 +58,7 @@ type Candidate {
 }
   claim @named.minutes >= 0 and @named.area >= 0 and @named_cost >= 0
 
+// The machines at the top of a ranking, and what the jobs that they've taken add to the cost.
 type Fleet { machines: List<Text>, cost: Usd }
 
 // The cheapest fleet that's known for each Progress, and which of them haven't been extended yet.
@@ -64,12 +66,12 @@ type Search { fleets: Map<Progress, Fleet>, waiting: Heap<Progress> }
 
 // Returns the names of the machines that get these jobs, in the order of their ranking. `named` is
 // the work that machines have already, from other strips.
-pub fn cheapest(jobs: [Job], named: Map<Text, Load>, rates: Rates) -> List<Text> {
+pub fn cheapest_ranking(jobs: [Job], named: Map<Text, Load>, rates: Rates) -> List<Text> {
   proved require every _, load in named { load.minutes >= 0 and load.area >= 0 }
   proved require every job in jobs { job.minutes >= 0 and job.painted_sq_ft >= 0 }
-  proved require is_fleet_for(rates.equipment.keys(), jobs, rates)
+  proved require is_ranking_for(rates.equipment.keys(), jobs, rates)
   claim never panics
-  claim if succeeds { is_fleet_for(result, jobs, rates) }
+  claim if succeeds { is_ranking_for(result, jobs, rates) }
 
   spec is_ordinary = are_ordinary_rates(rates)
     and are_ordinary_jobs(jobs)
