@@ -1,6 +1,7 @@
 // Prices a wall at the given rates. The claims on `estimate` are the library's guarantees.
 import json { Json }
 import ./access { Assignment, assign, is_as_named, is_safe }
+import ./days { are_days_for, whole_days }
 import ./fleet
 import ./job { is_job_for }
 import ./ordinary {
@@ -14,7 +15,7 @@ import ./rental {
   is_set_up_for_its_work, rentals_for,
 }
 import ./request { named_loads, unnamed_jobs }
-import ./supplies { Purchase, are_days_for, buy, is_just_enough, whole_days }
+import ./supplies { Purchase, buy, is_just_enough }
 import ./survey { Survey, can_be_painted, is_fair }
 import ./units { SquareFeet, TooLarge, Usd, is_nearest_cent, plus, to_cents }
 import ./wall { StripError, Wall, area_to_paint }

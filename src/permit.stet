@@ -1,8 +1,8 @@
 // The permit for working on a sidewalk.
+import ./days { are_days_for, whole_days }
 import ./job { Job, takes_time, total_time }
 import ./ordinary { are_ordinary_rates, most_cents, most_time }
 import ./rates { Rates }
-import ./supplies { are_days_for, whole_days }
 import ./units { Minutes, Usd, plus, times }
 
 pub data Permit { days: Int, cost: Usd }

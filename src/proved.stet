@@ -1,9 +1,10 @@
 // Rules that compare the budgets of two walls.
 import ./budget { Budget, estimate }
+import ./days { are_days_for }
 import ./job { Job, are_jobs_for }
 import ./permit { Permit, is_permit_for, time_on_sidewalk }
 import ./rates { Product, Rates, WorkingDay }
-import ./supplies { Purchase, are_days_for, is_just_enough }
+import ./supplies { Purchase, is_just_enough }
 import ./wall { Opening, Strip, Wall, area_to_paint }
 import ./work { coating_needed, fee_due, paint_needed, preparation_due, primer_needed, time_needed }
 

@@ -1,13 +1,13 @@
 // Prices the hire of each machine that's used: its rent, its delivery and its setup.
 import ./access { Assignment }
 import ./booking { Booking, book, cents_for, is_best_booking, mix_of, rent_for }
+import ./days { are_days_for, whole_days }
 import ./load { Load, loads_by_machine }
 import ./ordinary {
   are_ordinary_jobs, are_ordinary_rates, is_ordinary_machine, is_within_walls, least_hours_per_day,
   most_cents, most_face, most_setup_cents, most_walls_per_machine,
 }
 import ./rates { Machine, MachineKind, Rates }
-import ./supplies { are_days_for, whole_days }
 import ./units { SquareFeet, Usd, is_nearest_cent, over_area, plus, to_cents }
 
 part saved_rental
