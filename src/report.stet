@@ -5,7 +5,7 @@ import ./access { Access }
 import ./budget { Budget }
 import ./rental { Rental }
 import ./supplies { Purchase }
-import ./units { Usd, amount }
+import ./units { Usd, measurement_text }
 
 // Gives each budget in full, and if there are several, ends with a table that compares them.
 pub fn of(budgets: [Budget]) -> Text {
@@ -19,7 +19,7 @@ fn comparison(budgets: [Budget]) -> Text {
   for budget in budgets {
     rows.push([
       budget.wall,
-      amount(budget.painted_sq_ft),
+      measurement_text(budget.painted_sq_ft),
       budget.working_days.with_commas(),
       dollars(budget.total),
       budget.per_sq_ft.map(dollars) else "-",
@@ -37,7 +37,7 @@ fn without_direction_marks(name: Str) -> Text {
 fn itemized(budget: Budget) -> Text {
   title = printf.replace_control_chars(without_direction_marks(budget.wall))
   days = budget.working_days.with_noun("working day", "working days")
-  summary = "{amount(budget.painted_sq_ft)} sq ft to paint, {days}"
+  summary = "{measurement_text(budget.painted_sq_ft)} sq ft to paint, {days}"
   "{title}\n{summary}\n\n{strip_table(budget)}\n{item_table(budget)}"
 }
 
@@ -47,9 +47,9 @@ fn strip_table(budget: Budget) -> Text {
     job = strip.job
     rows.push([
       "{at + 1}",
-      amount(job.width),
-      amount(job.height),
-      amount(job.painted_sq_ft),
+      measurement_text(job.width),
+      measurement_text(job.height),
+      measurement_text(job.painted_sq_ft),
       job.ground.name,
       access_text(strip.access),
     ])
@@ -78,7 +78,7 @@ fn item_table(budget: Budget) -> Text {
     rows.push(row("Rental: {name} ({rental.kind.name})", rental_period(rental), rental.rent))
     rows.push(row("Delivery: {name}", "", rental.delivery))
     if rental.setup is some(setup) {
-      rows.push(row("Setup: {name}", "{amount(setup.sq_ft)} sq ft", setup.cost))
+      rows.push(row("Setup: {name}", "{measurement_text(setup.sq_ft)} sq ft", setup.cost))
     }
   }
 

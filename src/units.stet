@@ -62,7 +62,9 @@ pub fn to_cents(amount: UnroundedUsd) -> Usd {
 }
 
 // Writes a measurement as people do, as in 1,012.5.
-pub fn amount<D: Decimal>(value: D) -> Text { value.text().without_trailing_zeros().with_commas() }
+pub fn measurement_text<D: Decimal>(value: D) -> Text {
+  value.text().without_trailing_zeros().with_commas()
+}
 
 expect to_cents(1.005) == 1.01 and to_cents(1.004999) == 1
 expect area_of(2.25, 0.25) == 0.5625

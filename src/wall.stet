@@ -1,6 +1,6 @@
 // A wall as staff describe it: upright strips that each start at the ground.
 import json { Json }
-import ./units { Length, SquareFeet, amount, area_of, plus, times }
+import ./units { Length, SquareFeet, measurement_text, area_of, plus, times }
 
 part proofs/wall
 
@@ -54,9 +54,9 @@ StripError is Shown {
       :unknown_detail(name) => "the rates have no level of detail called \"{name}\""
       :openings_dont_fit => "its windows and doors don't fit in it"
       :out_of_reach(height, ground) =>
-        "no equipment reaches {amount(height)} ft and stands on {ground.name}"
+        "no equipment reaches {measurement_text(height)} ft and stands on {ground.name}"
       :unknown_machine(name) => "the rates have no equipment called \"{name}\""
-      :machine_too_short(name, height) => "\"{name}\" doesn't reach {amount(height)} ft"
+      :machine_too_short(name, height) => "\"{name}\" doesn't reach {measurement_text(height)} ft"
       :machine_cant_stand(name, ground) => "\"{name}\" can't stand on {ground.name}"
     }
 
