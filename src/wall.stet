@@ -132,25 +132,37 @@ fn Strip.has_rows_for_openings(self) -> Bool {
   true
 }
 
-internal fn Strip.painted_area(self) -> SquareFeet {
-  claim if succeeds { result.units == area_to_paint(self) and result >= 0 }
-  claim if succeeds {
-    openings_fit(self) and result.units <= @width.units * @height.units
-  }
-
+internal fn Strip.check_openings_fit(self) {
+  claim if succeeds { openings_fit(self) }
   claim if openings_fit(self) and @width.units * @height.units <= Int.max_value() { succeeds }
   claim if fails Problem(problem) { problem is :openings_dont_fit and not openings_fit(self) }
 
   whole = area_of(@width, @height)
   if not @has_rows_for_openings() { fail Problem.openings_dont_fit }
 
-  var covered: SquareFeet = 0, bare: SquareFeet = 0
-  for opening in @openings {
-    area = times(area_of(opening.width, opening.height), opening.count)
-    covered = plus(covered, area)
-    if not opening.painted { bare += area }
+  var covered: SquareFeet = 0
+  for opening in @openings { covered = plus(covered, area_covered(opening)) }
+  if covered > whole { fail Problem.openings_dont_fit }
+}
+
+internal fn Strip.painted_area(self) -> SquareFeet {
+  proved require openings_fit(self)
+  claim if succeeds { result.units == area_to_paint(self) }
+  claim if succeeds { 0 <= result.units <= @width.units * @height.units }
+  claim if @width.units * @height.units <= Int.max_value() { succeeds }
+
+  var bare: SquareFeet = 0
+  for at, opening in @openings {
+    invariant 0 <= bare.units <= @openings[..at].sum(o => area_taken(o))
+
+    prove @openings[..at].sum(o => area_taken(o)) + area_taken(opening)
+      <= @openings.sum(o => area_taken(o))
+    if not opening.painted { bare = plus(bare, area_covered(opening)) }
   }
 
-  if covered > whole { fail Problem.openings_dont_fit }
-  whole - bare
+  area_of(@width, @height) - bare
+}
+
+fn area_covered(opening: Opening) -> SquareFeet {
+  times(area_of(opening.width, opening.height), opening.count)
 }

@@ -5,10 +5,14 @@ fn ten_by_eight(take openings: List<Opening>) -> Strip {
 }
 
 test "only unpainted openings come off the area" {
-  expect ten_by_eight([]).painted_area() == 80
-  expect ten_by_eight([window(2, 2.5, count: 3)]).painted_area() == 65
-  expect ten_by_eight([window(2, 2.5), window(3, 7, painted: true)]).painted_area() == 75
-  expect ten_by_eight([window(10, 8)]).painted_area() == 0
+  (strip, area) = each<(Strip, SquareFeet)>(
+    (ten_by_eight([]), 80),
+    (ten_by_eight([window(2, 2.5, count: 3)]), 65),
+    (ten_by_eight([window(2, 2.5), window(3, 7, painted: true)]), 75),
+    (ten_by_eight([window(10, 8)]), 0),
+  )
+  expect strip.check_openings_fit() succeeds
+  expect strip.painted_area() == area
 }
 
 test "openings have to fit in their strip, painted or not" {
@@ -19,11 +23,12 @@ test "openings have to fit in their strip, painted or not" {
     else => [window(5, 8, count: 2), window(0.01, 0.01, painted: painted)]
   }
 
-  expect ten_by_eight(openings).painted_area() fails Problem.openings_dont_fit
+  expect ten_by_eight(openings).check_openings_fit() fails Problem.openings_dont_fit
 }
 
 test "openings that fill their strip fit, even if they can't be laid out in rows" {
   // A pinwheel: two pairs go around the edges, and the last is in the middle.
   openings: List<Opening> = [window(6, 3, count: 2), window(4, 5, count: 2), window(2, 2)]
+  expect ten_by_eight(openings).check_openings_fit() succeeds
   expect ten_by_eight(openings).painted_area() == 0
 }

@@ -84,6 +84,7 @@ pub fn for_strip(strip: Strip, rates: Rates) -> Work {
 
   surface = rates.surfaces.get(strip.surface) else fail Problem.unknown_surface(strip.surface)
   detail = rates.details.get(strip.detail) else fail Problem.unknown_detail(strip.detail)
+  strip.check_openings_fit()
   area = strip.painted_area()
   proof ordinary_rates_call_for_little(strip, rates)
   coat: Coverage = over_area(surface.texture, area)
