@@ -14,9 +14,7 @@ pub fn describe(error: json.Error, source: [u8]) -> Text {
   var steps = steps_to(error.offset else return "{error}", source)
 
   // The offset of a missing field is that of the object that lacks it.
-  if error.cause is :missing and error.path.cut_last('.').1 is some(field) {
-    steps.push(:member(field))
-  }
+  if missing_field(error) is some(field) { steps.push(:member(field)) }
 
   (owner, inside) = owner_of(steps) else return "{error}"
   field = inside.filter_map(label).join(", ")
@@ -25,6 +23,13 @@ pub fn describe(error: json.Error, source: [u8]) -> Text {
   // The error only gives out its line as the end of this path, which has no name from the file.
   if error.logged_path().cut_text(", line ").1 is some(line) { place.add(", line {line}") }
   "{place}: {error.reason}"
+}
+
+// A missing field isn't in the file, so only the error's path has its name. That's safe to take,
+// unlike the steps before it: it's one of our own types' fields, so it's short and has no dot, and
+// the path keeps its last step even when it cuts an earlier name short.
+fn missing_field(error: json.Error) -> Str? {
+  if error.cause is :missing { error.path.cut_last('.').1 } else { none }
 }
 
 // Names the part of the file that the steps lead into, and returns the steps that are left.
