@@ -185,7 +185,7 @@ NOTES.md says how equipment is chosen and booked, and how amounts are rounded.
   the nearest cent.
 - No item is negative. The subtotal is the sum of the items, and the total is that plus the contingency.
 
-**Proved,** of two walls that both get a budget at the same rates (src/proved.stet):
+**Proved,** of two walls that both get a budget at the same rates (src/compare.stet):
 - Leaving one more window or door unpainted never adds a can or a cent of primer, paint or coating.
 - Cutting the strips into pieces, and reordering them, doesn't change the painted area, the wall's
   working days, preparation, primer, paint, coating, the permit or the artist's fee. That it doesn't change

@@ -178,8 +178,7 @@ pub fn estimate(wall: Wall, rates: Rates) -> Budget {
   // It's booked by the best mix of periods for those days.
   claim if succeeds { is_booked_at_best(result.items.rentals, rates) }
 
-  // In plain words, it isn't booked for too short a time, and costs no more than it would by the
-  // day.
+  // In plain words, it's booked for long enough, and costs no more than it would by the day.
   claim if succeeds {
     every name, rental in result.items.rentals {
       (rental.booked.months * 4 + rental.booked.weeks) * rates.days_per_week + rental.booked.days

@@ -1,4 +1,5 @@
-// Rules that compare the budgets of two walls.
+// The proved rules that compare the budgets of two walls. Nothing imports this, but `stet prove`
+// and a release still prove it. The comparisons that are only tested are in compare.tests.
 import ./budget { Budget, estimate }
 import ./days { are_days_for }
 import ./job { Job, are_jobs_for }
@@ -67,7 +68,12 @@ spec fn are_same_but_for_equipment(a: Budget, b: Budget) -> Bool {
 
 // Cutting each strip into any pieces, and listing those in any order, changes no item other than
 // equipment. That it doesn't change the equipment either is tested, in compare.tests.
-pub proof fn cutting_changes_no_item(whole: Wall, cut: Wall, pieces: [List<Strip>], rates: Rates) {
+pub proof fn cutting_changes_no_item_but_equipment(
+  whole: Wall,
+  cut: Wall,
+  pieces: [List<Strip>],
+  rates: Rates,
+) {
   require pieces.size == whole.strips.size
   require every at, strip in whole.strips { are_pieces_of(pieces[at], strip) }
   require is_permutation(cut.strips, pieces.flat_map(some_pieces => some_pieces))
