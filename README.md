@@ -1,18 +1,32 @@
 # Public Mural Budget
 
-A library that prices a mural, and a small command that drives it. Describe a wall in strips and
-supply your rates. It estimates preparation, paint and working days, chooses a ladder, lift or
-scaffold for each strip, and gives an itemized budget.
+This is a library that prices a mural, with a small command that drives it. It's for a city's mural
+program, which needs budgets that it can compare for very different walls. Staff describe a wall in
+upright strips and supply their rates. The library estimates preparation, paint and working days, and
+chooses a ladder, lift or scaffold for each strip that needs one. It then adds rentals, a sidewalk
+permit, protective coating, the artist's fee and contingency, to give an itemized budget.
 
-## The command
+## Pricing a wall
+
+You need two JSON files, one for your rates and one for the wall. This is examples/library.json:
+
+    {
+      "name": "Branch library",
+      "strips": [
+        {"width": 24, "height": 11, "surface": "brick", "detail": "moderate", "ground": "sidewalk",
+         "openings": [{"kind": "door", "width": 6, "height": 7, "painted": false}]},
+        {"width": 30, "height": 28, "surface": "brick", "detail": "moderate", "ground": "sidewalk",
+         "openings": [{"kind": "window", "width": 3, "height": 5, "count": 6, "painted": false}]},
+        {"width": 12.5, "height": 5, "surface": "concrete", "detail": "simple", "ground": "slope"}
+      ]
+    }
+
+From this project's folder, build the command, and give it the rates and then the wall:
 
     stet build src/mural/main.stet
     tmp/mural examples/rates.json examples/library.json
-    tmp/mural examples/rates.json examples/library.json examples/underpass.json
-    tmp/mural --json examples/rates.json examples/library.json
-    tmp/mural examples/yard_rates.json examples/underpass.json
 
-With several walls it ends with a table that compares them. The first run prints:
+It prints this budget:
 
     Branch library
     1,034.5 sq ft to paint, 18 working days
@@ -36,7 +50,20 @@ With several walls it ends with a table that compares them. The first run prints
     Contingency                             $2,611.07
     Total                                  $28,721.77
 
-The last run has weekly, monthly and setup prices, and its equipment comes to:
+To price a wall of your own, copy those two files and change them. The rates in examples/ are made up,
+so use your own. Read [Limits to know](#limits-to-know) before you rely on a budget.
+
+If you give it several walls, it ends with a table that compares them. With `--json`, it prints the
+budgets as JSON for other programs.
+
+    tmp/mural examples/rates.json examples/library.json examples/underpass.json
+    tmp/mural --json examples/rates.json examples/library.json
+
+The yard's rates, in examples/yard_rates.json, also have weekly, monthly and setup prices:
+
+    tmp/mural examples/yard_rates.json examples/underpass.json
+
+That budget has these rows for equipment:
 
     Rental: scissor lift (lift)               13 days as 1 month     $950.00
     Delivery: scissor lift                                           $250.00
@@ -44,44 +71,21 @@ The last run has weekly, monthly and setup prices, and its equipment comes to:
     Delivery: frame scaffold                                         $300.00
     Setup: frame scaffold                              252 sq ft     $630.00
 
-In the JSON and the library, a rental has its `kind`, its working `days`, what's `booked` (`months`,
-`weeks` and `days`), its `rent` and its `delivery`. If the machine's setup price is above 0, it also
-has a `setup`, with `sq_ft` and `cost`.
-
-It exits with 1 if a wall or the rates are refused, 2 for a wrong command line or a file that can't
-be read, and 3 if the output can't be written. A refusal of a field gives the file, whose field it is,
-the field and the reason. Strips and openings are counted from 1, and machines, surfaces and levels of
-detail are named:
+The command exits with 1 if a wall or the rates are refused, 2 for a wrong command line or a file that
+can't be read, and 3 if the output can't be written. If any wall is refused, no budget is printed.
+A refusal of a field gives the file, whose field it is, the field and the reason. Strips and openings
+are counted from 1, and machines, surfaces and levels of detail are named:
 
     mural: wall.json: strip 1, opening 2: "count": must be at least 1
     mural: rates.json: machine "boom lift": "reach", line 23: is needed
 
-## The library
-
-To use it from another Stet project, run `stet add FOLDER city/mural` there, with this project's folder.
-`mural.estimate(wall, rates)` returns a `Budget`, and `mural.text_of(budgets)` writes budgets as text.
-Neither touches a file.
-
-    import city/mural { Rates, Strip, Wall }
-    import io
-    import json
-
-    fn main() {
-      prices = json.decode_strict<Rates>(io.read("rates.json"))
-      strip = Strip { width: 40, height: 14, surface: "brick", detail: "simple", ground: :sidewalk }
-      priced = mural.estimate(Wall { name: "Market", strips: [strip] }, prices)
-      Console.print("{priced.items.paint.cans} cans of paint, ${priced.total} in all")
-    }
-
-`estimate` fails with a `StripError`, which names the strip and its problem, or with `TooLarge` if a
-number would overflow. mural.stet lists all that a caller can use.
-
 ## The files
 
-Lengths are in feet and prices in dollars, with up to two decimal places. The rates in examples/ are
-made up, so use your own.
+Lengths are in feet and prices in dollars, with up to two decimal places.
 
-A **wall** has a `name` and `strips`. A strip is a rectangle that starts at the ground.
+### The wall
+
+A wall has a `name` and `strips`. A strip is a rectangle that starts at the ground.
 
 | Field | Meaning |
 |-|-|
@@ -91,40 +95,26 @@ A **wall** has a `name` and `strips`. A strip is a rectangle that starts at the 
 | `openings` | Optional. Each has a `kind` (`window` or `door`), `width`, `height`, whether it's `painted`, and a `count` if there are several. |
 | `machine` | Optional. The name of the equipment to paint it from, exactly as it is in the rates. |
 
-**Take care with a band that starts above the ground.** Nothing in a wall says that one strip is over
-another. If 10 ft of stucco over 10 ft of brick is entered as two strips of 30 by 10, it's all budgeted
-from the 12 ft step ladder, which is too short, and there's no warning. Give the band its height from
-the ground, and an unpainted opening for the part below it, as in examples/stucco_over_brick.json:
-
-    {
-      "name": "Stucco over brick",
-      "strips": [
-        {"width": 30, "height": 10, "surface": "brick", "detail": "simple", "ground": "pavement"},
-        {"width": 30, "height": 20, "surface": "stucco", "detail": "simple", "ground": "pavement",
-         "openings": [{"kind": "window", "width": 30, "height": 10, "painted": false}]}
-      ]
-    }
-
-That's 600 sq ft to paint. At the yard's rates, the brick gets the step ladder and the stucco gets the
-scissor lift, for $10,437.35. List each real window or door only in the band that it's in.
-
-The wall is refused if a strip's **openings don't fit** in it:
+Describe an opening that crosses two strips as a part in each. The wall is refused if a strip's openings
+don't fit in it:
 - Openings of the same width and height may number no more than fit in rows: the whole number that go
   across, times the whole number that go up. So a 30 by 20 strip takes four of 15 by 9, and just one of
   16 by 12. Windows and doors count together, painted or not, however they're listed, and none is turned
   on its side.
 - All of them together may take up no more than the strip's area.
 
-Openings have no positions, so those of different sizes may still overlap unnoticed, which makes the
-budget too low. A 6 by 6 and a 6 by 5 window are accepted in a 10 by 10 strip.
-
 A strip with `"machine": "scissor lift"` is painted from that lift, even if another machine is cheaper
-or the strip is within reach on foot. The other strips get the machines that are cheapest for the whole
-wall, so they may use the lift's spare time. The wall is refused if the name isn't in the rates, or if
-the machine can't reach the top of the strip or stand on its ground. A strip with nothing to paint may
-name any machine in the rates, and hires nothing.
+or the strip is within reach on foot. The wall is refused if the name isn't in the rates, or if the
+machine can't reach the top of the strip or stand on its ground. A strip with nothing to paint may name
+any machine that's in the rates, and hires nothing.
 
-The **rates** need all of these:
+For the other strips, the machines are ranked, and each strip that needs one goes to the first that
+reaches it and stands on its ground. The ranking is the one that costs least in rent, delivery and setup
+together, for the whole wall. So those strips may use a named machine's spare time, and needn't.
+
+### The rates
+
+The rates need all of these:
 
 | Field | Meaning |
 |-|-|
@@ -146,11 +136,97 @@ These are optional:
 | A machine's `setup_per_sq_ft` | Paid on the area that's painted from it, on top of delivery. It's 0 if left out. |
 | `days_per_week` | The working days that a rented week covers, from 1 to 7. It's 5 if left out. |
 
-NOTES.md says how equipment is chosen and booked, and how amounts are rounded.
+NOTES.md has the finer rules, such as how ties are settled and how amounts are rounded.
+
+## Limits to know
+
+The totals here are at the yard's rates, for a simple design on concrete unless they say otherwise.
+
+**Paint is one product, and isn't counted by color.** A small design in eight colors may be budgeted
+one can, where you'd have to buy eight.
+
+**The permit covers the days of work above a sidewalk, and not the whole hire.** If a scaffold is needed
+for 18 days and 2 of them are above a sidewalk, the permit is for 2 days. That's too few if it stays up
+there.
+
+**A machine has to reach the top of a strip, even if that's glass.** A 20 by 14 strip whose top 4 ft are
+an unpainted window gets the scissor lift, though the 12 ft step ladder reaches all of the paint. If no
+machine reaches the top, the wall is refused.
+
+**Naming a machine can give a lower total than the cheapest ranking.** Take strips of 40 by 20 and 80 by
+30 above pavement, and one of 40 by 30 above soil. The first two go to the scissor lift and the third to
+the boom lift, for $71,490.10. If strip 2 names the scissor lift, strip 1 moves to the boom lift's spare
+days, and the total is $70,885.10.
+
+**The search for equipment has no limit.** Thirty strips with 200 machines take under a second, however
+many name one, and a million strips with 15 machines take about two seconds. It's slow when both lists
+are long: 300 strips with 200 unlike machines took a minute and 1.3 GB, and others may take far more.
+
+**Openings of different sizes may overlap unnoticed,** since they have no positions, and that makes the
+budget too low. A 6 by 6 and a 6 by 5 window are accepted in a 10 by 10 strip.
+
+**A band that starts above the ground has to be described from the ground.** Nothing in a wall says that
+one strip is over another. If 10 ft of stucco over 10 ft of brick is entered as two strips of 30 by 10,
+it's all budgeted from the 12 ft step ladder, which is too short, and there's no warning. Give the band
+its height from the ground, and an unpainted opening for the part below it, as in
+examples/stucco_over_brick.json:
+
+    {
+      "name": "Stucco over brick",
+      "strips": [
+        {"width": 30, "height": 10, "surface": "brick", "detail": "simple", "ground": "pavement"},
+        {"width": 30, "height": 20, "surface": "stucco", "detail": "simple", "ground": "pavement",
+         "openings": [{"kind": "window", "width": 30, "height": 10, "painted": false}]}
+      ]
+    }
+
+That's 600 sq ft to paint. The brick gets the step ladder and the stucco gets the scissor lift, for
+$10,437.35. List each real window or door only in the band that it's in.
+
+## Using the library
+
+`mural.estimate(wall, rates)` returns a `Budget`, and `mural.text_of(budgets)` writes budgets as text.
+Neither touches a file. To try them, run these in an empty folder, where `$MURAL` is this project's:
+
+    stet new . tool empty
+    stet add "$MURAL" city/mural
+    cp "$MURAL/examples/rates.json" .
+
+Put this in src/main.stet:
+
+    import city/mural { Rates, Strip, Wall }
+    import io
+    import json
+
+    fn main() {
+      prices = json.decode_strict<Rates>(io.read("rates.json"))
+      strip = Strip { width: 40, height: 14, surface: "brick", detail: "simple", ground: :sidewalk }
+      priced = mural.estimate(Wall { name: "Market", strips: [strip] }, prices)
+      Console.print("{priced.items.paint.cans} cans of paint, ${priced.total} in all")
+    }
+
+The program has to be allowed to read rates.json, so have Stet add that to its limits, and then run it:
+
+    stet needs --fix
+    stet run src/main.stet
+
+It prints this:
+
+    5 cans of paint, $10948.85 in all
+
+`estimate` fails with a `StripError`, which names the strip and its problem, or with `TooLarge` if a
+number would overflow. mural.stet lists all that a caller can use.
+
+In the JSON and the library, a rental has its `kind`, its working `days`, what's `booked` (`months`,
+`weeks` and `days`), its `rent` and its `delivery`. If the machine's setup price is above 0, it also
+has a `setup`, with `sq_ft` and `cost`.
 
 ## What's proved and what's tested
 
-**Proved,** for every call of `estimate`:
+What's proved holds in every case that it describes, and `stet prove` checks it. What's only tested is
+known to hold for the inputs that `stet test --scripts` tries.
+
+These are **proved** for every call of `estimate`:
 - It never panics, provided that memory doesn't run out.
 - A wall gets no budget if any of its strips:
   - has a surface, a detail or a named machine that isn't in the rates
@@ -165,7 +241,7 @@ NOTES.md says how equipment is chosen and booked, and how amounts are rounded.
   million square feet, with at least one square foot to paint, at ordinary rates. Those have prices of up
   to $100,000, up to 10 coats and up to 1,000 machines, and src/ordinary.stet has the other bounds.
 
-**Proved,** for every budget that it returns:
+These are **proved** for every budget that it returns:
 - Its strips have the size, ground and area to paint of the wall's, in order. Its painted area is
   their sum, and its working days are just enough for their work.
 - Every strip with something to paint is painted on foot or from a machine. If it's on foot, it's within
@@ -185,7 +261,7 @@ NOTES.md says how equipment is chosen and booked, and how amounts are rounded.
   the nearest cent.
 - No item is negative. The subtotal is the sum of the items, and the total is that plus the contingency.
 
-**Proved,** of two walls that both get a budget at the same rates (src/compare.stet):
+These are **proved** of two walls that both get a budget at the same rates (src/compare.stet):
 - Leaving one more window or door unpainted never adds a can or a cent of primer, paint or coating.
 - Cutting the strips into pieces, and reordering them, doesn't change the painted area, the wall's
   working days, preparation, primer, paint, coating, the permit or the artist's fee. That it doesn't change
@@ -195,7 +271,7 @@ The proofs take the standard library's claims as given, such as that a sort sort
 `Wall` and `Rates`, and stop at the `Budget`. The claims are in src/budget.stet, on the function that
 `mural.estimate` hands its arguments to.
 
-**Only tested,** on examples and on generated walls and rates, with and without named machines:
+These are **only tested,** on examples and on generated walls and rates, with and without named machines:
 - The strips that name no machine get theirs by the ranking that's cheapest for the whole wall, or get
   none if they're within reach on foot. The whole budget is compared with a plain model that tries every
   ranking.
@@ -213,11 +289,3 @@ on generated mistakes and names.
 Reading the files, the wording of refusals, the exit codes, the table that compares walls, the JSON
 and calling the library from another project are tested by examples. The ranges of the numbers in a
 file, and overflow beyond the ordinary sizes, are **checked at run time**.
-
-A million strips with 15 machines take under two seconds. Thirty strips with 200 machines typically take
-a tenth of a second, and up to half a second when they're arranged to slow the search. Naming machines
-leaves fewer strips to search for, so it adds nothing to that. The search for equipment grows quickly
-when both are large: 100 strips with 200 unlike machines took 3 seconds, and 300 with 200 took a minute
-and 1.3 GB. Nothing bounds it, so other lists of that size may take far more. It can be quicker when the
-machines come in a few families that stand on the same grounds, as in a rental catalog: 300 strips with
-300 of those took from 1 to 27 seconds, depending on the families.

@@ -12,7 +12,6 @@ stet new . tool empty > /dev/null
 stet add "$library" city/mural
 
 # The example is the indented block of the README that begins with an import.
-rm src/*
 awk '/^    import /{ inside = 1 } inside && /^[^ ]/{ exit } inside { print substr($0, 5) }' \
   "$library/README.md" > src/main.stet
 cp "$library/examples/rates.json" .
@@ -22,3 +21,4 @@ stet needs --fix > /dev/null
 expected='5 cans of paint, $10948.85 in all'
 actual=$(stet run src/main.stet)
 [ "$actual" = "$expected" ] || { echo "expected '$expected', but got '$actual'"; exit 1; }
+grep -qxF "    $actual" "$library/README.md" || { echo "the README doesn't show '$actual'"; exit 1; }
