@@ -24,39 +24,22 @@
 ## Other rules
 - Amounts are added up exactly, and rounded once for each item: money to the nearest cent, with a half
   going up, and cans and days up to a whole one.
-- A machine's working days are those of the work on its own strips, rounded up for each machine. The
-  crew may change machines at midday, so a day and a half each on a ladder and a lift is 2 working days
-  for each machine, and 3 for the wall and its permit.
+- The crew may change machines at midday. So a day and a half each on a ladder and a lift is 2 working
+  days for each machine, and 3 for the wall and its permit.
 - Booking extra days changes neither the working days nor the permit.
-- A machine with no weekly or monthly rate can't be booked for that period. A rate of 0 is a real price.
-- A machine that's used pays its setup price on the square feet painted from it, on top of delivery.
-  That's rounded once for each machine. The budget shows a setup just when its price is above 0, even
-  if it comes to $0.00.
+- A weekly or monthly rate of 0 is a real price.
+- A machine's setup is shown even if it comes to $0.00, so long as its price is above 0.
 - A rental that's booked only by the day reads like `14 days`. Any other reads like
   `27 days as 1 month + 1 week + 2 days`, leaving out periods with none.
-- A name has to match one in the rates exactly, or the wall is refused, even if the strip has nothing
-  to paint.
-- For the other strips, machines are chosen by ranking them all, with each strip that needs one going
-  to the first that reaches it and stands on its ground. The ranking is the one that costs least in
-  rent, delivery and setup together, for the whole wall. So those strips may use the spare time of a
-  machine that's named, and needn't.
 - If several rankings cost the same, any may be used. Which one doesn't depend on how the wall is cut,
   or on the order of the strips or the equipment.
-- The search is exact, and there's no limit on the equipment. Thirty strips with 200 machines take
-  under a second, however many name one, and far larger searches may be slow.
 - A wall may be refused as too large if any cost that's tried would overflow, even for a machine or a
   period that wouldn't be booked. That takes a price far beyond any real one.
-- A permit is needed for all work on a strip above a sidewalk, even from a ladder or on foot. There's
-  one application fee for a wall, and a fee for each day.
-- Paint is counted as one product, and not by color.
+- A strip that's all unpainted needs no equipment, however tall it is.
 - The artist's fee pays for the painting and coating. Other labor belongs in the cost of preparation.
-- Equipment has to reach a strip's full height, even if there's an unpainted window at the top.
-- A strip that's all unpainted needs no equipment and no permit, and hires nothing by naming a machine.
-- Openings have no position, so describe one that crosses two strips as a part in each.
 - An unknown or repeated field in a file is refused, and so is a wall with no strips. The refusal of an
   unknown field gives its line, and its name or its column.
 - A syntax error in a file that's all on one line is given `at byte N`, which counts from 0.
 - A printed budget leaves the invisible direction marks U+200E, U+200F and U+061C out of names, and
   shows any other control character as U+FFFD. The JSON keeps names as they were given.
-- If any wall is refused, no budget is printed.
 - A budget that was saved as JSON before there were bookings still decodes, as booked by the day.
